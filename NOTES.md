@@ -1,0 +1,15 @@
+# Notes
+
+## Open questions about the spec
+- **What is heard during a repeat?** The repeated frame's own sound, once more. Nothing is stretched or crossfaded.
+- **What if there's never a still, quiet moment?** The margin is rebuilt anyway, but slowly, from the calmest frames that can be found. A setting, `patience`, says how long to look.
+- **When is the holding picture "necessary"?** While the delay first fills, and whenever there's no frame to air. After a dump of everything, the program goes out live with no protection, and doesn't hide behind the holding picture.
+
+## Rules that must always hold
+1. Nothing that I dump ever airs, and no sound that I mute is heard.
+2. Every frame that I don't dump airs, in order, with its own sound.
+3. One frame goes out on every tick, even if it has to be the holding picture.
+4. Repeats never come closer together than the spacing that I chose.
+5. If it says that I have so many seconds of protection, I can still dump that many.
+6. After a dump my delay comes back, where the program is stillest and quietest, and never grows past what I chose.
+7. No picture is ever copied.

@@ -1,0 +1,2 @@
+# airdelay
+A broadcast safety delay, as a Stet package. SPEC.md says what it's for.
