@@ -1,8 +1,210 @@
-// A broadcast safety delay.
+// A broadcast safety delay. It holds a live program's pictures and sound for a few seconds.
+//
+// On each tick of the station's clock, pass the frame that came in to `receive`, call `tick`, and
+// air the `output`. Ticks are counted from 0, and a frame's number is the tick that it came in on.
 
 pub module
 
 import ./rate
+import ./ring { Ring }
 
 pub type Rate = rate.Rate
 pub type Span = rate.Span
+
+// Each span is rounded up to a whole number of ticks.
+pub data Settings {
+  rate: Rate,
+  delay: Span,  // How late the program runs when its margin is full.
+}
+
+// A picture of 8-bit samples, and the sound that goes with it, both in any layout. It's unique so
+// that it can't be copied by accident.
+pub unique type Frame { pub picture: List<u8>, pub sound: List<i16> }
+
+// Makes a frame that's all zeros. Both sizes count samples.
+pub fn Frame.blank(picture_size: Size, sound_size: Size) -> Frame {
+  Frame { picture: List.filled(picture_size, u8(0)), sound: List.filled(sound_size, i16(0)) }
+}
+
+// What goes out on one tick. The picture and the sound are borrowed from the delay.
+pub data Output { source: Source, picture: [u8], sound: [i16], protection: Duration }
+
+// Where an output came from, with the frame's number if it has one.
+pub type Source = fresh(Int) | holding
+
+// Why a frame wasn't received.
+pub type Rejected = wrong_picture_size | second_in_one_tick
+
+Rejected is Shown {
+  fn text(self) -> Text {
+    match self {
+      :wrong_picture_size => "the picture isn't the same size as the holding picture"
+      :second_in_one_tick => "a frame has already been received on this tick"
+    }
+  }
+}
+
+// What the delay knows about a frame.
+type Tag { number: Int = -1 }
+
+pub type Delay {
+  rate: Rate,
+  full_margin: Size,  // The delay that was asked for, in ticks.
+  holding: Frame,
+
+  // The frames that are waiting to air, oldest first. The two rings move in step.
+  frames: Ring<Frame>,
+  tags: Ring<Tag>,
+
+  // The frame that aired last. Its number is -1 until there's been one.
+  aired: Frame,
+  aired_tag: Tag = Tag {},
+  source: Source = :holding,  // What the latest tick chose.
+
+  now: Size = 0,            // The tick that goes out next.
+  has_input: Bool = false,  // Whether a frame has come in on that tick.
+}
+  claim @frames.size == @tags.size
+  claim @frames.capacity() == @full_margin + 1 and @tags.capacity() == @full_margin + 1
+
+  // The delay never grows past what was asked for, so there's always room for the next frame.
+  claim @tags.size <= @full_margin + Int(@has_input)
+
+  // The frames wait in order, and they all came in after the one that aired last.
+  claim every i in 0..@tags.size {
+    every earlier in 0..i { @number_at(earlier) < @number_at(i) }
+  }
+
+  claim every i in 0..@tags.size { @aired_tag.number < @number_at(i) }
+
+  // Each frame took a tick of its own to come in.
+  claim every i in 0..@tags.size { @number_at(i) + (@tags.size - i) <= @next_number() }
+  claim @aired_tag.number + @tags.size < @next_number()
+
+// Makes a delay, with all the memory that it will need. Every picture has to be the same size as
+// the holding one.
+pub fn Delay.new(settings: Settings, take holding: Frame) -> Delay {
+  claim result.full_margin == settings.rate.ticks_covering(settings.delay)
+  claim result.tags.size == 0 and identical(result.holding, old holding)
+
+  full_margin = settings.rate.ticks_covering(settings.delay)
+  picture_size = holding.picture.size
+  sound_size = holding.sound.size
+
+  // The extra slot is for the frame that comes in just before the oldest goes out.
+  slots = full_margin + 1
+  Delay {
+    rate: settings.rate,
+    full_margin,
+    holding,
+    frames: Ring.new(List.filled_by(slots, _ => Frame.blank(picture_size, sound_size))),
+    tags: Ring.new(List.filled(slots, Tag {})),
+    aired: Frame.blank(picture_size, sound_size),
+  }
+}
+
+// Takes in this tick's frame, and returns its number. It leaves a spare in `frame`, for the caller
+// to capture the next one into.
+pub fn Delay.receive(edit self, edit frame: Frame) -> Int fails Rejected {
+  claim never allocates
+  claim never frees
+  claim fails == (old @has_input or old frame.picture.size != @holding.picture.size)
+  claim if fails { identical(self, old self) and identical(frame, old frame) }
+
+  // The frame joins the end of the queue just as it came, and the others stay as they were.
+  claim if succeeds {
+    result == @now
+      and @tags.size == old @tags.size + 1
+      and @number_at(old @tags.size) == result
+      and identical(@frames.at(old @tags.size), old frame)
+  }
+
+  claim every i in 0..old @tags.size { @holds_same(i, old self, i) }
+
+  if @has_input { fail :second_in_one_tick }
+  if frame.picture.size != @holding.picture.size { fail :wrong_picture_size }
+
+  var tag = Tag { number: @now }
+  @frames.push(edit frame)
+  @tags.push(edit tag)
+  @has_input = true
+  @now
+}
+
+// Ends this tick, and chooses its `output`. Call it whether or not a frame came in.
+pub fn Delay.tick(edit self) {
+  claim never allocates
+  claim never frees
+  claim @now == old @now + 1
+
+  // A frame leaves the queue only by airing, from the front, with its own picture and sound.
+  claim if @output() returns output {
+    match @source {
+      :fresh(number) => old @tags.size > 0
+        and number == (old self).number_at(0)
+        and output.shows((old self).frames.at(0))
+      :holding => output.shows(old @holding)
+    }
+  }
+
+  claim @tags.size == old @tags.size - Int(@source is :fresh(_))
+  claim every i in 0..@tags.size { @holds_same(i, old self, i + Int(@source is :fresh(_))) }
+
+  // The holding picture airs only if there's no frame, or the first hasn't had its full delay.
+  claim (@source is :holding)
+    == (old @tags.size == 0
+      or (old @aired_tag.number < 0 and old @now - (old self).number_at(0) < @full_margin))
+
+  @source = @next_source()
+  if @source is :fresh(_) {
+    @frames.pop(edit @aired)
+    @tags.pop(edit @aired_tag)
+  }
+
+  @has_input = false
+  @now += 1
+}
+
+// Returns what the latest tick chose to air.
+pub fn Delay.output(self) -> Output {
+  claim never allocates
+  claim result.source == @source and result.protection == @protection()
+
+  frame = if @source is :holding { @holding } else { @aired }
+  Output { source: @source, picture: frame.picture, sound: frame.sound, protection: @protection() }
+}
+
+// Returns how much of the program is waiting to air.
+pub fn Delay.protection(self) -> Span { @rate.span_of(@tags.size) }
+
+fn Delay.next_source(self) -> Source {
+  if @tags.size == 0 { return :holding }
+
+  // A program starts out fully protected, since its first frame waits for the whole delay.
+  oldest = @number_at(0)
+  is_first = @aired_tag.number < 0
+  if is_first and @now - oldest < @full_margin { :holding } else { :fresh(oldest) }
+}
+
+fn Delay.number_at(self, index: Int) -> Int {
+  require 0 <= index < @tags.size
+
+  @tags.at(index).number
+}
+
+// Returns the lowest number that a frame which hasn't come in yet could have.
+fn Delay.next_number(self) -> Int { @now + Int(@has_input) }
+
+// The claims above are written in terms of these definitions, which are never compiled.
+
+spec fn Output.shows(self, frame: Frame) -> Bool {
+  @picture == frame.picture and @sound == frame.sound
+}
+
+// Whether the frame that waits at `index` is, unchanged, the one that waited at `was_at` before.
+spec fn Delay.holds_same(self, index: Int, before: Delay, was_at: Int) -> Bool {
+  0 <= index < @tags.size
+    and 0 <= was_at < before.tags.size
+    and identical(@frames.at(index), before.frames.at(was_at))
+    and identical(@tags.at(index), before.tags.at(was_at))
+}

@@ -1,0 +1,93 @@
+// At ten frames a second, a tick is 100 ms.
+const ten_a_second = Rate { frames: 10 }
+const holding_mark: u8 = 255
+
+// Makes a frame whose picture and sound both say which it is.
+fn marked(mark: u8) -> Frame { Frame { picture: [mark, mark], sound: [i16(mark) * 100] } }
+
+fn delay_of(delay: Span) -> Delay {
+  Delay.new(Settings { rate: ten_a_second, delay }, marked(holding_mark))
+}
+
+fn Delay.feed(edit self) {
+  var frame = marked(u8(@now))
+  _ = @receive(edit frame)
+}
+
+// Runs some ticks, and lists what aired: a frame's number, or H for the holding picture.
+fn Delay.play(edit self, ticks: Int, has_input: Bool = true) -> Text {
+  var aired = List<Text>()
+  for _ in 0..ticks {
+    if has_input { @feed() }
+    @tick()
+    aired.push(describe(@output()))
+  }
+
+  aired.join(" ")
+}
+
+fn describe(output: Output) -> Text {
+  (mark, name) = match output.source {
+    :fresh(number) => (u8(number), "{number}")
+    :holding => (holding_mark, "H")
+  }
+
+  expected = marked(mark)
+  expect output.picture == expected.picture and output.sound == expected.sound
+  name
+}
+
+test "the holding picture airs until the first frame has had the whole delay" {
+  var delay = delay_of(300ms)
+  expect delay.play(8) == "H H H 0 1 2 3 4"
+}
+
+test "a source that starts late still gets the whole delay" {
+  var delay = delay_of(300ms)
+  expect delay.play(5, has_input: false) == "H H H H H"
+  expect delay.play(5) == "H H H 5 6"
+}
+
+test "a program that's shorter than the delay still airs" {
+  var delay = delay_of(400ms)
+  expect delay.play(2) == "H H"
+  expect delay.play(5, has_input: false) == "H H 0 1 H"
+}
+
+test "a delay of zero is live" {
+  var delay = delay_of(0s)
+  expect delay.play(3) == "0 1 2" and delay.protection() == 0s
+}
+
+test "protection rises as the delay fills, and falls when the source stops" {
+  var delay = delay_of(200ms), reported = List<Duration>()
+  for tick in 0..7 {
+    if tick < 4 { delay.feed() }
+    delay.tick()
+    reported.push(delay.output().protection)
+  }
+
+  expect reported == [100ms, 200ms, 200ms, 200ms, 100ms, 0s, 0s]
+}
+
+test "a rejected frame stays with the caller" {
+  var delay = delay_of(0s), small = Frame.blank(1, 1), second = marked(9)
+  expect delay.receive(edit small) fails :wrong_picture_size
+  delay.feed()
+  expect delay.receive(edit second) fails :second_in_one_tick
+  expect small.picture == [0] and second.picture == [9, 9]
+  expect delay.play(2, has_input: false) == "0 H"
+}
+
+test "each frame's sound keeps its own length, as at 29.97 frames a second" {
+  var delay = delay_of(100ms), frame = Frame.blank(2, 0), lengths = List<Int>()
+  for length in [1602, 1601, 1602, 1601, 1602] {
+    frame.sound.clear()
+    frame.sound.grow_to(length, 7)
+    _ = delay.receive(edit frame)
+    delay.tick()
+    lengths.push(delay.output().sound.size)
+  }
+
+  expect lengths[1..] == [1602, 1601, 1602, 1601]
+}
