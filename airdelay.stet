@@ -1,4 +1,5 @@
-// A broadcast safety delay. It holds a live program's pictures and sound for a few seconds.
+// A broadcast safety delay. It holds a live program's pictures and sound for a few seconds, so that
+// an operator can dump a stretch before it airs.
 //
 // On each tick of the station's clock, pass the frame that came in to `receive`, call `tick`, and
 // air the `output`. Ticks are counted from 0, and a frame's number is the tick that it came in on.
@@ -44,8 +45,24 @@ Rejected is Shown {
   }
 }
 
+// The frames whose numbers are in `from..to`, which leaves out `to`.
+pub data Stretch { from: Size, to: Size } where from <= to
+
+pub fn Stretch.has(self, number: Int) -> Bool { @from <= number < @to }
+
+// How many waiting frames an operator's command caught. It's `late` if the output had already
+// reached the stretch, so that some of it may have aired.
+pub type Caught = in_time(Size) | late(Size)
+
+// The stretch includes frames that haven't come in yet.
+pub data NotReceived {}
+
+NotReceived is Shown {
+  fn text(self) -> Text { "the stretch includes frames that haven't come in yet" }
+}
+
 // What the delay knows about a frame.
-type Tag { number: Int = -1 }
+type Tag { number: Int = -1, is_dumped: Bool = false }
 
 pub type Delay {
   rate: Rate,
@@ -127,6 +144,14 @@ pub fn Delay.receive(edit self, edit frame: Frame) -> Int fails Rejected {
   var tag = Tag { number: @now }
   @frames.push(edit frame)
   @tags.push(edit tag)
+
+  // A capture that only filled part of this spare would otherwise bring dumped material back. It's
+  // wiped now and not in the dump, where hundreds of pictures at once would hold up the next tick.
+  if tag.is_dumped {
+    frame.picture.fill(0)
+    frame.sound.fill(0)
+  }
+
   @has_input = true
   @now
 }
@@ -177,6 +202,51 @@ pub fn Delay.output(self) -> Output {
 // Returns how much of the program is waiting to air.
 pub fn Delay.protection(self) -> Span { @rate.span_of(@tags.size) }
 
+// Returns the stretch that came in during the last `span`.
+pub fn Delay.last(self, span: Span) -> Stretch {
+  claim result.to == @next_number()
+  claim result.from == max(0, result.to - @rate.ticks_covering(span))
+
+  // No stretch that's within the protection has started to air.
+  claim if @rate.ticks_covering(span) <= @tags.size { @aired_tag.number < result.from }
+
+  to = @next_number()
+  Stretch { from: max(0, to - @rate.ticks_covering(span)), to }
+}
+
+// Throws away the waiting frames of a stretch. The program skips straight over them, and the delay
+// is shorter by as much.
+pub fn Delay.dump(edit self, stretch: Stretch) -> Caught fails NotReceived {
+  claim never allocates
+  claim never frees
+  claim fails == (stretch.to > old @next_number())
+  claim if fails { identical(self, old self) } else { result.is_right(old self, stretch) }
+  claim if succeeds {
+    every i in 0..@tags.size { not stretch.has(@number_at(i)) }
+  }
+
+  // The frames before the stretch and after it stay as they were.
+  spec start = (old self).count_before(stretch.from)
+  spec gap = (old self).count_before(stretch.to) - start
+
+  claim if succeeds {
+    @tags.size == old @tags.size - gap and every i in 0..@tags.size {
+      @holds_same(i, old self, if i < start { i } else { i + gap })
+    }
+  }
+
+  (from, to) = @locate(stretch)
+  for index in from..to {
+    invariant every i in 0..@tags.size { from <= i < to or @holds_same(i, old self, i) }
+
+    @tags.at(index).is_dumped = true
+  }
+
+  @frames.remove_range(from, to)
+  @tags.remove_range(from, to)
+  @caught(stretch, to - from)
+}
+
 fn Delay.next_source(self) -> Source {
   if @tags.size == 0 { return :holding }
 
@@ -184,6 +254,28 @@ fn Delay.next_source(self) -> Source {
   oldest = @number_at(0)
   is_first = @aired_tag.number < 0
   if is_first and @now - oldest < @full_margin { :holding } else { :fresh(oldest) }
+}
+
+// Returns the range of positions in the rings at which a stretch's frames are waiting.
+fn Delay.locate(self, stretch: Stretch) -> (Size, Size) fails NotReceived {
+  // Carrying on would let the rest of the stretch air, when the operator thought that it was gone.
+  if stretch.to > @next_number() { fail NotReceived {} }
+  (@count_before(stretch.from), @count_before(stretch.to))
+}
+
+// Counts the waiting frames whose numbers are lower than this.
+fn Delay.count_before(self, number: Int) -> Size {
+  claim result <= @tags.size
+  claim every i in 0..@tags.size { (i < result) == (@number_at(i) < number) }
+
+  var count = @tags.size
+  while count > 0 and @number_at(count - 1) >= number { count -= 1 }
+  count
+}
+
+fn Delay.caught(self, stretch: Stretch, count: Size) -> Caught {
+  is_late = stretch.from < stretch.to and stretch.from <= @aired_tag.number
+  if is_late { :late(count) } else { :in_time(count) }
 }
 
 fn Delay.number_at(self, index: Int) -> Int {
@@ -199,6 +291,11 @@ fn Delay.next_number(self) -> Int { @now + Int(@has_input) }
 
 spec fn Output.shows(self, frame: Frame) -> Bool {
   @picture == frame.picture and @sound == frame.sound
+}
+
+// Frames air in order, so none of a stretch has aired if the latest to air came before it.
+spec fn Caught.is_right(self, delay: Delay, stretch: Stretch) -> Bool {
+  (self is :in_time(_)) == (stretch.from == stretch.to or delay.aired_tag.number < stretch.from)
 }
 
 // Whether the frame that waits at `index` is, unchanged, the one that waited at `was_at` before.

@@ -91,3 +91,65 @@ test "each frame's sound keeps its own length, as at 29.97 frames a second" {
 
   expect lengths[1..] == [1602, 1601, 1602, 1601]
 }
+
+// Returns a delay of half a second that has aired frames 0 to 2, and holds 3 to 7.
+fn running_delay() -> Delay {
+  var delay = delay_of(500ms)
+  expect delay.play(8) == "H H H H H 0 1 2"
+  delay
+}
+
+test "dumping the last moments skips them, and costs as much protection" {
+  var delay = running_delay()
+  expect delay.dump(delay.last(200ms)) == :in_time(2)
+  expect delay.protection() == 300ms
+  expect delay.play(5) == "3 4 5 8 9"
+}
+
+test "a stretch can be dumped from the middle" {
+  var delay = running_delay()
+  expect delay.dump(Stretch { from: 4, to: 6 }) == :in_time(2)
+  expect delay.dump(Stretch { from: 5, to: 7 }) == :in_time(1)
+  expect delay.play(3) == "3 7 8"
+}
+
+test "dumping all of the protection is in time, and leaves the program live" {
+  var delay = running_delay()
+  expect delay.dump(delay.last(delay.protection())) == :in_time(5)
+  expect delay.play(1, has_input: false) == "H"
+  expect delay.play(2) == "9 10"
+}
+
+test "a late dump says so, and still catches the rest" {
+  var delay = running_delay()
+  expect delay.dump(Stretch { from: 2, to: 5 }) == :late(2)
+  expect delay.play(2) == "5 6"
+  expect delay.dump(delay.last(24h)) == :late(3)
+}
+
+test "an empty stretch dumps nothing, and one from the future is refused" {
+  var delay = running_delay()
+  expect delay.dump(delay.last(0s)) == :in_time(0)
+  expect delay.dump(Stretch { from: 1, to: 1 }) == :in_time(0)
+  expect delay.dump(Stretch { from: 6, to: 9 }) fails NotReceived {}
+  expect delay.play(6) == "3 4 5 6 7 8"
+}
+
+test "a frame can be dumped on the tick that it came in, even with no delay" {
+  var delay = delay_of(0s)
+  delay.feed()
+  expect delay.dump(delay.last(100ms)) == :in_time(1)
+  expect delay.play(1, has_input: false) == "H"
+}
+
+test "a capture that writes nothing can't bring a dumped frame back" {
+  var delay = running_delay(), frame = Frame.blank(2, 1)
+  stretch = Stretch { from: each(3..6), to: each(6..9) }
+  _ = delay.dump(stretch)
+  for _ in 0..20 {
+    _ = delay.receive(edit frame)
+    delay.tick()
+    expect not frame.picture.any(mark => stretch.has(mark))
+    expect not frame.sound.any(sample => stretch.has(sample / 100))
+  }
+}

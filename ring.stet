@@ -48,6 +48,26 @@ pub fn Ring.pop(edit self, edit item: T) {
   @size -= 1
 }
 
+// Turns the items in `from..to` into spares, and moves the newer ones up to close the gap.
+pub fn Ring.remove_range(edit self, from: Int, to: Int) {
+  require 0 <= from <= to <= @size
+
+  claim @size == old @size - (to - from) and @capacity() == old @capacity()
+  claim every i in 0..from { identical(@at(i), (old self).at(i)) }
+  claim every i in from..@size { identical(@at(i), (old self).at(i + (to - from))) }
+
+  gap = to - from
+  for index in to..@size {
+    invariant every i in 0..from { identical(@at(i), (old self).at(i)) }
+    invariant every i in from..index - gap { identical(@at(i), (old self).at(i + gap)) }
+    invariant every i in index..@size { identical(@at(i), (old self).at(i)) }
+
+    @slots.swap(@slot_of(index - gap), @slot_of(index))
+  }
+
+  @size -= gap
+}
+
 fn Ring.slot_of(self, index: Int) -> Size {
   require 0 <= index <= @slots.size
 

@@ -12,7 +12,7 @@ test "a push hands back a spare, and a pop keeps one" {
 }
 
 type Capacity = Int where 1 <= it <= 5
-type Step = push | pop
+type Step = push | pop | remove(u8, u8)
 
 test "it behaves like a list" (capacity: Capacity, steps: List<Step>) {
   var ring = Ring<Int>.new(List.filled(capacity, -1)), model = List<Int>()
@@ -26,6 +26,12 @@ test "it behaves like a list" (capacity: Capacity, steps: List<Step>) {
       :pop => if model.size > 0 {
         ring.pop(edit item)
         expect item == model.remove(0)
+      }
+      :remove(a, b) => {
+        to = Int(a) % (model.size + 1)
+        from = Int(b) % (to + 1)
+        ring.remove_range(from, to)
+        model.remove_range(from, to)
       }
     }
 
