@@ -1,5 +1,5 @@
 // A broadcast safety delay. It holds a live program's pictures and sound for a few seconds, so that
-// an operator can dump a stretch before it airs.
+// an operator can dump or mute a stretch before it airs.
 //
 // On each tick of the station's clock, pass the frame that came in to `receive`, call `tick`, and
 // air the `output`. Ticks are counted from 0, and a frame's number is the tick that it came in on.
@@ -247,6 +247,37 @@ pub fn Delay.dump(edit self, stretch: Stretch) -> Caught fails NotReceived {
   @caught(stretch, to - from)
 }
 
+// Erases the sound of the waiting frames of a stretch. Their pictures still air, and the delay
+// stays as long as it was.
+pub fn Delay.mute(edit self, stretch: Stretch) -> Caught fails NotReceived {
+  claim never allocates
+  claim never frees
+  claim fails == (stretch.to > old @next_number())
+  claim if fails { identical(self, old self) } else { result.is_right(old self, stretch) }
+  claim @tags.size == old @tags.size
+
+  claim if succeeds {
+    every i in 0..@tags.size {
+      if stretch.has(@number_at(i)) {
+        @holds_muted(i, old self)
+      } else {
+        @holds_same(i, old self, i)
+      }
+    }
+  }
+
+  (from, to) = @locate(stretch)
+  for index in from..to {
+    invariant every i in 0..@tags.size {
+      if from <= i < index { @holds_muted(i, old self) } else { @holds_same(i, old self, i) }
+    }
+
+    @frames.at(index).sound.fill(0)
+  }
+
+  @caught(stretch, to - from)
+}
+
 fn Delay.next_source(self) -> Source {
   if @tags.size == 0 { return :holding }
 
@@ -304,4 +335,14 @@ spec fn Delay.holds_same(self, index: Int, before: Delay, was_at: Int) -> Bool {
     and 0 <= was_at < before.tags.size
     and identical(@frames.at(index), before.frames.at(was_at))
     and identical(@tags.at(index), before.tags.at(was_at))
+}
+
+// Whether the frame that waits at `index` is the one that did before, with silence for its sound.
+spec fn Delay.holds_muted(self, index: Int, before: Delay) -> Bool {
+  0 <= index < @tags.size
+    and index < before.tags.size
+    and @number_at(index) == before.number_at(index)
+    and @frames.at(index).picture == before.frames.at(index).picture
+    and @frames.at(index).sound.size == before.frames.at(index).sound.size
+    and every sample in @frames.at(index).sound { sample == 0 }
 }

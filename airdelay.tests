@@ -14,7 +14,8 @@ fn Delay.feed(edit self) {
   _ = @receive(edit frame)
 }
 
-// Runs some ticks, and lists what aired: a frame's number, or H for the holding picture.
+// Runs some ticks, and lists what aired: a frame's number, with an m if it's muted, or H for the
+// holding picture.
 fn Delay.play(edit self, ticks: Int, has_input: Bool = true) -> Text {
   var aired = List<Text>()
   for _ in 0..ticks {
@@ -33,8 +34,10 @@ fn describe(output: Output) -> Text {
   }
 
   expected = marked(mark)
-  expect output.picture == expected.picture and output.sound == expected.sound
-  name
+  expect output.picture == expected.picture
+  if output.sound == expected.sound { return name }
+  expect output.sound == [0]
+  "{name}m"
 }
 
 test "the holding picture airs until the first frame has had the whole delay" {
@@ -152,4 +155,27 @@ test "a capture that writes nothing can't bring a dumped frame back" {
     expect not frame.picture.any(mark => stretch.has(mark))
     expect not frame.sound.any(sample => stretch.has(sample / 100))
   }
+}
+
+test "muting silences a stretch, and keeps its pictures and the protection" {
+  var delay = running_delay()
+  expect delay.mute(Stretch { from: 4, to: 6 }) == :in_time(2)
+  expect delay.protection() == 500ms
+
+  // That's long enough for the muted frames' buffers to be used again.
+  expect delay.play(14) == "3 4m 5m 6 7 8 9 10 11 12 13 14 15 16"
+}
+
+test "a late mute says so, and one from the future is refused" {
+  var delay = running_delay()
+  expect delay.mute(Stretch { from: 5, to: 9 }) fails NotReceived {}
+  expect delay.mute(Stretch { from: 0, to: 4 }) == :late(1)
+  expect delay.play(3) == "3m 4 5"
+}
+
+test "a mute stays with its frames when a dump moves them" {
+  var delay = running_delay()
+  _ = delay.mute(Stretch { from: 5, to: 7 })
+  _ = delay.dump(Stretch { from: 4, to: 6 })
+  expect delay.play(4) == "3 6m 7 8"
 }
