@@ -1,0 +1,78 @@
+// Chooses which frames to repeat while the delay is short, from their activity alone.
+//
+// A search starts once the spacing since the last repeat has passed. For `patience` frames, only a
+// calm one will do. Some programs are never calm, so after that the search settles for the calmest
+// that it can find in as many frames again.
+
+pub type Pacer {
+  pub readonly spacing: Int,              // In ticks.
+  pub readonly patience: Int,             // In frames.
+  pub readonly calm: Int,                 // The most activity that counts as still and quiet.
+  pub readonly last_repeat: Int? = none,  // The tick that it went out on.
+
+  // How many frames this search has passed over, and the lowest activity among them.
+  pub readonly passed: Int = 0,
+  lowest_passed: Int = Int.max_value(),
+} where 0 <= passed <= 2 * patience
+
+pub fn Pacer.new(spacing: Int, patience: Int, calm: Int) -> Pacer {
+  require patience >= 0
+
+  Pacer { spacing, patience, calm }
+}
+
+// Offers a frame for a repeat on the tick `now`, and returns whether to repeat it. `upcoming` gives
+// the activity of each of the `waiting` frames that will follow it.
+pub fn Pacer.offer(
+  edit self,
+  now: Size,
+  activity: Int,
+  waiting: Size,
+  upcoming: pure fn(Int) -> Int,
+) -> Bool {
+  if not @is_rested(now) { return false }
+
+  is_chosen = @is_best_chance(activity, waiting, upcoming)
+  if is_chosen {
+    @last_repeat = now
+    @passed = 0
+    @lowest_passed = Int.max_value()
+  } else {
+    @passed += 1
+    @lowest_passed = min(@lowest_passed, activity)
+  }
+
+  is_chosen
+}
+
+// Whether a repeat on this tick would keep the spacing.
+pub fn Pacer.is_rested(self, now: Size) -> Bool {
+  if @last_repeat is some(last) { now - last >= @spacing } else { true }
+}
+
+// Returns how many more frames this search may pass over.
+pub fn Pacer.chances_left(self) -> Int { 2 * @patience - @passed }
+
+fn Pacer.is_best_chance(self, activity: Int, waiting: Size, upcoming: pure fn(Int) -> Int) -> Bool {
+  in_sight = min(waiting, @chances_left())
+
+  // A calm frame only gives way to a calmer one that's too close to be repeated as well.
+  if activity <= @calm {
+    return is_lowest(activity, min(in_sight, @spacing), upcoming)
+  }
+
+  if @passed < @patience { return false }
+
+  // After a large dump there's little to look ahead at, so the frames behind have to stand in for
+  // the ones that haven't come in.
+  is_promising = in_sight == @chances_left() or activity <= @lowest_passed
+  is_promising and is_lowest(activity, in_sight, upcoming)
+}
+
+fn is_lowest(activity: Int, count: Int, upcoming: pure fn(Int) -> Int) -> Bool {
+  for index in 0..count {
+    if upcoming(index) < activity { return false }
+  }
+
+  true
+}

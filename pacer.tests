@@ -1,0 +1,44 @@
+const calm = 10
+
+// Offers each frame of a program in turn, and returns the positions of those that are repeated.
+// `sight` is how many frames are waiting.
+fn repeats(program: [Int], spacing: Int, patience: Int, sight: Int) -> List<Int> {
+  var pacer = Pacer.new(spacing, patience, calm), chosen = List<Int>()
+  for at, activity in program {
+    waiting = min(sight, program.size - at - 1)
+    if pacer.offer(at + chosen.size, activity, waiting, index => program[at + 1 + index]) {
+      chosen.push(at)
+    }
+  }
+
+  chosen
+}
+
+test "a still program is repeated as often as the spacing allows" {
+  // Each repeat takes a tick too, so these are four ticks apart.
+  expect repeats(List.filled(10, 0), spacing: 4, patience: 9, sight: 5) == [0, 3, 6, 9]
+}
+
+test "busy frames are passed over for a calm one" {
+  expect repeats([50, 11, 60, 10, 70], spacing: 2, patience: 9, sight: each(0, 5)) == [3]
+}
+
+test "a calm frame gives way to a calmer one within the spacing, but not beyond it" {
+  expect repeats([5, 8, 2, 9, 50, 50], spacing: 3, patience: 9, sight: 5) == [2]
+  expect repeats([5, 50, 50, 50, 2, 50], spacing: 3, patience: 9, sight: 5) == [0, 4]
+}
+
+test "once its patience runs out, a search settles for the calmest that it has left" {
+  expect repeats([20, 90, 90, 70, 60, 40, 50, 30], spacing: 2, patience: 3, sight: 9) == [5]
+}
+
+test "with nothing in sight, it settles for a frame that's as calm as any that it passed" {
+  expect repeats([40, 90, 90, 70, 40, 30, 50], spacing: 2, patience: 3, sight: 0) == [4]
+}
+
+test "a search ends at twice its patience, however the program goes" {
+  falling = [90, 80, 70, 60, 50, 40]
+  rising = [40, 50, 60, 70, 80, 90]
+  expect repeats(falling, spacing: 2, patience: 2, sight: 9) == [4]
+  expect repeats(rising, spacing: 2, patience: 2, sight: 0) == [4]
+}
