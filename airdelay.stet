@@ -1,11 +1,14 @@
 // A broadcast safety delay. It holds a live program's pictures and sound for a few seconds, so that
-// an operator can dump or mute a stretch before it airs.
+// an operator can dump or mute a stretch before it airs. After a dump, it wins the time back by
+// repeating frames that are still and quiet.
 //
 // On each tick of the station's clock, pass the frame that came in to `receive`, call `tick`, and
 // air the `output`. Ticks are counted from 0, and a frame's number is the tick that it came in on.
 
 pub module
 
+import ./activity
+import ./pacer { Pacer }
 import ./rate
 import ./ring { Ring }
 
@@ -15,7 +18,15 @@ pub type Span = rate.Span
 // Each span is rounded up to a whole number of ticks.
 pub data Settings {
   rate: Rate,
-  delay: Span,  // How late the program runs when its margin is full.
+  delay: Span,    // How late the program runs when its margin is full.
+  spacing: Span,  // The least time from one repeat to the next.
+
+  // A frame is calm if its movement and loudness add up to no more than this. Movement is the mean
+  // change in the picture's samples, in 256ths of a level. Loudness is the sound's mean magnitude.
+  calm: Size = 768,
+
+  // How long to wait for a calm frame, before settling for the calmest in as long again.
+  patience: Span = 3s,
 }
 
 // A picture of 8-bit samples, and the sound that goes with it, both in any layout. It's unique so
@@ -31,7 +42,7 @@ pub fn Frame.blank(picture_size: Size, sound_size: Size) -> Frame {
 pub data Output { source: Source, picture: [u8], sound: [i16], protection: Duration }
 
 // Where an output came from, with the frame's number if it has one.
-pub type Source = fresh(Int) | holding
+pub type Source = fresh(Int) | repeat(Int) | holding
 
 // Why a frame wasn't received.
 pub type Rejected = wrong_picture_size | second_in_one_tick
@@ -62,12 +73,15 @@ NotReceived is Shown {
 }
 
 // What the delay knows about a frame.
-type Tag { number: Int = -1, is_dumped: Bool = false }
+type Tag { number: Int = -1, movement: Int = 0, loudness: Int = 0, is_dumped: Bool = false }
+
+fn Tag.activity(self) -> Int { @movement + @loudness }
 
 pub type Delay {
   rate: Rate,
   full_margin: Size,  // The delay that was asked for, in ticks.
   holding: Frame,
+  pacer: Pacer,
 
   // The frames that are waiting to air, oldest first. The two rings move in step.
   frames: Ring<Frame>,
@@ -76,6 +90,7 @@ pub type Delay {
   // The frame that aired last. Its number is -1 until there's been one.
   aired: Frame,
   aired_tag: Tag = Tag {},
+  can_repeat: Bool = false,   // Whether it has aired just once, and no command has named it since.
   source: Source = :holding,  // What the latest tick chose.
 
   now: Size = 0,            // The tick that goes out next.
@@ -114,6 +129,11 @@ pub fn Delay.new(settings: Settings, take holding: Frame) -> Delay {
     rate: settings.rate,
     full_margin,
     holding,
+    pacer: Pacer.new(
+      settings.rate.ticks_covering(settings.spacing),
+      settings.rate.ticks_covering(settings.patience),
+      settings.calm,
+    ),
     frames: Ring.new(List.filled_by(slots, _ => Frame.blank(picture_size, sound_size))),
     tags: Ring.new(List.filled(slots, Tag {})),
     aired: Frame.blank(picture_size, sound_size),
@@ -141,7 +161,12 @@ pub fn Delay.receive(edit self, edit frame: Frame) -> Int fails Rejected {
   if @has_input { fail :second_in_one_tick }
   if frame.picture.size != @holding.picture.size { fail :wrong_picture_size }
 
-  var tag = Tag { number: @now }
+  var tag = Tag {
+    number: @now,
+    movement: activity.movement(@newest_picture(), frame.picture),
+    loudness: activity.loudness(frame.sound),
+  }
+
   @frames.push(edit frame)
   @tags.push(edit tag)
 
@@ -168,6 +193,7 @@ pub fn Delay.tick(edit self) {
       :fresh(number) => old @tags.size > 0
         and number == (old self).number_at(0)
         and output.shows((old self).frames.at(0))
+      :repeat(number) => number == old @aired_tag.number and output.shows(old @aired)
       :holding => output.shows(old @holding)
     }
   }
@@ -176,16 +202,18 @@ pub fn Delay.tick(edit self) {
   claim every i in 0..@tags.size { @holds_same(i, old self, i + Int(@source is :fresh(_))) }
 
   // The holding picture airs only if there's no frame, or the first hasn't had its full delay.
-  claim (@source is :holding)
-    == (old @tags.size == 0
-      or (old @aired_tag.number < 0 and old @now - (old self).number_at(0) < @full_margin))
+  claim @source is :repeat(_)
+    or (@source is :holding)
+      == (old @tags.size == 0
+        or (old @aired_tag.number < 0 and old @now - (old self).number_at(0) < @full_margin))
 
-  @source = @next_source()
+  @source = if @choose_repeat() { :repeat(@aired_tag.number) } else { @next_source() }
   if @source is :fresh(_) {
     @frames.pop(edit @aired)
     @tags.pop(edit @aired_tag)
   }
 
+  @can_repeat = @source is :fresh(_)
   @has_input = false
   @now += 1
 }
@@ -244,7 +272,7 @@ pub fn Delay.dump(edit self, stretch: Stretch) -> Caught fails NotReceived {
 
   @frames.remove_range(from, to)
   @tags.remove_range(from, to)
-  @caught(stretch, to - from)
+  @finish_command(stretch, to - from)
 }
 
 // Erases the sound of the waiting frames of a stretch. Their pictures still air, and the delay
@@ -273,9 +301,18 @@ pub fn Delay.mute(edit self, stretch: Stretch) -> Caught fails NotReceived {
     }
 
     @frames.at(index).sound.fill(0)
+    @tags.at(index).loudness = 0
   }
 
-  @caught(stretch, to - from)
+  @finish_command(stretch, to - from)
+}
+
+fn Delay.choose_repeat(edit self) -> Bool {
+  // A repeat only wins time back if a frame comes in meanwhile, so a program that has ended drains
+  // without any.
+  is_short = @has_input and @tags.size <= @full_margin
+  if not is_short or not @can_repeat { return false }
+  @pacer.offer(@now, @aired_tag.activity(), @tags.size, index => @tags.at(index).activity())
 }
 
 fn Delay.next_source(self) -> Source {
@@ -304,9 +341,17 @@ fn Delay.count_before(self, number: Int) -> Size {
   count
 }
 
-fn Delay.caught(self, stretch: Stretch, count: Size) -> Caught {
+fn Delay.finish_command(edit self, stretch: Stretch, count: Size) -> Caught {
+  // It's too late to stop the frame that's on air, but it mustn't go out again.
+  if stretch.has(@aired_tag.number) { @can_repeat = false }
+
   is_late = stretch.from < stretch.to and stretch.from <= @aired_tag.number
   if is_late { :late(count) } else { :in_time(count) }
+}
+
+// Returns the picture that the next frame to come in will follow on air.
+fn Delay.newest_picture(self) -> [u8] {
+  if @frames.size == 0 { @aired.picture } else { @frames.at(@frames.size - 1).picture }
 }
 
 fn Delay.number_at(self, index: Int) -> Int {

@@ -5,8 +5,10 @@ const holding_mark: u8 = 255
 // Makes a frame whose picture and sound both say which it is.
 fn marked(mark: u8) -> Frame { Frame { picture: [mark, mark], sound: [i16(mark) * 100] } }
 
-fn delay_of(delay: Span) -> Delay {
-  Delay.new(Settings { rate: ten_a_second, delay }, marked(holding_mark))
+// By default no marked frame is calm enough to be repeated.
+fn delay_of(delay: Span, calm: Size = 0) -> Delay {
+  settings = Settings { rate: ten_a_second, delay, spacing: 300ms, calm, patience: 1h }
+  Delay.new(settings, marked(holding_mark))
 }
 
 fn Delay.feed(edit self) {
@@ -14,8 +16,8 @@ fn Delay.feed(edit self) {
   _ = @receive(edit frame)
 }
 
-// Runs some ticks, and lists what aired: a frame's number, with an m if it's muted, or H for the
-// holding picture.
+// Runs some ticks, and lists what aired: a frame's number, with an r if it's a repeat and an m if
+// it's muted, or H for the holding picture.
 fn Delay.play(edit self, ticks: Int, has_input: Bool = true) -> Text {
   var aired = List<Text>()
   for _ in 0..ticks {
@@ -30,6 +32,7 @@ fn Delay.play(edit self, ticks: Int, has_input: Bool = true) -> Text {
 fn describe(output: Output) -> Text {
   (mark, name) = match output.source {
     :fresh(number) => (u8(number), "{number}")
+    :repeat(number) => (u8(number), "{number}r")
     :holding => (holding_mark, "H")
   }
 
@@ -96,8 +99,8 @@ test "each frame's sound keeps its own length, as at 29.97 frames a second" {
 }
 
 // Returns a delay of half a second that has aired frames 0 to 2, and holds 3 to 7.
-fn running_delay() -> Delay {
-  var delay = delay_of(500ms)
+fn running_delay(calm: Size = 0) -> Delay {
+  var delay = delay_of(500ms, calm)
   expect delay.play(8) == "H H H H H 0 1 2"
   delay
 }
@@ -178,4 +181,61 @@ test "a mute stays with its frames when a dump moves them" {
   _ = delay.mute(Stretch { from: 5, to: 7 })
   _ = delay.dump(Stretch { from: 4, to: 6 })
   expect delay.play(4) == "3 6m 7 8"
+}
+
+const anything_is_calm = 100_000
+
+test "after a dump, spaced repeats restore the delay, and then stop" {
+  var delay = running_delay(anything_is_calm)
+  _ = delay.dump(delay.last(300ms))
+  expect delay.play(14) == "2r 3 4 4r 8 9 9r 10 11 12 13 14 15 16"
+  expect delay.protection() == 500ms
+}
+
+test "a frame that a late command named isn't repeated" {
+  var delay = running_delay(anything_is_calm)
+  _ = delay.dump(delay.last(100ms))
+  stretch = Stretch { from: 2, to: 3 }
+  expect (if each(true, false) { delay.dump(stretch) } else { delay.mute(stretch) }) == :late(0)
+  expect delay.play(3) == "3 3r 4"
+}
+
+test "a muted frame counts as quiet, and its repeat is silent too" {
+  var delay = running_delay(calm: 256)  // That's how much a marked frame moves.
+  _ = delay.dump(delay.last(100ms))
+  _ = delay.mute(Stretch { from: 5, to: 6 })
+  expect delay.play(6) == "3 4 5m 5rm 6 8"
+}
+
+test "a program that has ended drains without repeats" {
+  var delay = running_delay(anything_is_calm)
+  _ = delay.dump(delay.last(200ms))
+  expect delay.play(5, has_input: false) == "3 4 5 H H"
+}
+
+test "repeats also make up for frames that never came" {
+  var delay = running_delay(anything_is_calm)
+  expect delay.play(1, has_input: false) == "3"
+  expect delay.play(7) == "3r 4 5 6 7 9 10" and delay.protection() == 500ms
+}
+
+test "a repeat waits for a frame that's both still and quiet" {
+  var delay = delay_of(500ms, calm: 768), repeated = List<Int>()
+  for number in 0..40 {
+    // The picture stops in frames 10 to 14, the sound in 18 to 22, and both in 26 and 27.
+    is_still = number is 10..=14 | 26..=27
+    is_quiet = number is 18..=22 | 26..=27
+    shade = if is_still { delay.newest_picture()[0] } else { delay.newest_picture()[0] +% 50 }
+    var frame = Frame {
+      picture: [shade, shade],
+      sound: [if is_quiet { 30 - i16(number) } else { 5000 }],
+    }
+
+    _ = delay.receive(edit frame)
+    if number == 7 { _ = delay.dump(delay.last(200ms)) }
+    delay.tick()
+    if delay.output().source is :repeat(again) { repeated.push(again) }
+  }
+
+  expect repeated == [27]
 }
