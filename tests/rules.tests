@@ -1,0 +1,180 @@
+// Runs generated sessions against a model that's written from the spec's words. The model doesn't
+// choose repeats. It checks that each one was allowed, and that they come often enough.
+import airdelay { Caught, Delay, Frame, Output, Rate, Settings, Stretch }
+import random
+
+const tick_time = 40ms
+
+type Few = Int where 0 <= it <= 9
+data Setup { delay: Few, spacing: Few, patience: Few }
+
+// A command's stretch ends `back` frames ago.
+type Step =
+  | frames(count: Few, level: u8)
+  | gap
+  | dump(back: Few, length: Few)
+  | mute(back: Few, length: Few)
+  | dump_protection
+
+data Shot { number: Int, picture: List<u8>, sound: List<i16> }
+
+fn Shot.is_shown_by(self, output: Output) -> Bool {
+  output.picture == @picture and output.sound == @sound
+}
+
+const holding = Shot { number: -1, picture: [1, 2, 3], sound: [4] }
+
+type Model {
+  setup: Setup,
+  now: Int = 0,
+  has_input: Bool = false,
+  waiting: List<Shot> = [],
+  aired: List<Shot> = [],
+  missed: Set<Int> = Set(),  // The frames that had already aired when a command named them.
+  repeats: List<Int> = [],   // The ticks that they went out on.
+}
+
+fn Model.check_tick(edit self, output: Output) {
+  match output.source {
+    :fresh(number) => {
+      shot = @waiting.remove(0)
+      expect number == shot.number and shot.is_shown_by(output)
+      if @aired.is_empty() { expect @now - number == @setup.delay }
+      @aired.push(shot)
+    }
+    :repeat(number) => {
+      shot = @aired[@aired.size - 1]
+      expect number == shot.number and shot.is_shown_by(output) and not @missed.has(number)
+      expect @repeats.all(tick => @now - tick >= @setup.spacing)
+      @repeats.push(@now)
+    }
+    :holding => {
+      expect holding.is_shown_by(output)
+      if @waiting.first() is some(next) {
+        expect @aired.is_empty() and @now - next.number < @setup.delay
+      }
+    }
+  }
+
+  expect output.protection == @waiting.size * tick_time and @waiting.size <= @setup.delay
+  @now += 1
+  @has_input = false
+}
+
+fn Model.check_command(edit self, stretch: Stretch, caught: Caught, is_dump: Bool) {
+  numbers = Set.of(List.filled_by(stretch.to - stretch.from, i => stretch.from + i))
+  count = @waiting.count(shot => numbers.has(shot.number))
+  is_late = numbers.size > 0 and @aired.any(shot => shot.number >= stretch.from)
+  expect caught == if is_late { :late(count) } else { :in_time(count) }
+
+  @missed.extend(@aired.map(shot => shot.number).filter(number => numbers.has(number)))
+  if is_dump { @waiting.retain(shot => not numbers.has(shot.number)) }
+  for edit shot in @waiting {
+    if numbers.has(shot.number) { shot.sound.fill(0) }
+  }
+}
+
+type Session { delay: Delay, model: Model, spare: Frame }
+
+fn Session.new(setup: Setup) -> Session {
+  settings = Settings {
+    rate: Rate { frames: 25 },
+    delay: setup.delay * tick_time,
+    spacing: setup.spacing * tick_time,
+    patience: setup.patience * tick_time,
+  }
+
+  Session {
+    delay: Delay.new(settings, Frame { picture: holding.picture, sound: holding.sound }),
+    model: Model { setup },
+    spare: Frame.blank(3, 0),
+  }
+}
+
+// A frame comes in after the tick before it has ended, so commands can land on either side of it.
+fn Session.receive(edit self, level: u8) {
+  number = @model.now
+  sound = List.filled(1 + number % 3, i16(level) * 10 + 1)
+  @spare.picture.copy_from([level, level, u8.wrap(number)])
+  @spare.sound = sound
+  @model.waiting.push(Shot { number, picture: @spare.picture, sound })
+  @model.has_input = true
+  expect @delay.receive(edit @spare) == number
+}
+
+fn Session.tick(edit self) {
+  @delay.tick()
+  @model.check_tick(@delay.output())
+}
+
+fn Session.stretch(self, back: Int, length: Int) -> Stretch {
+  to = max(0, @model.now + Int(@model.has_input) - back)
+  Stretch { from: max(0, to - length), to }
+}
+
+fn Session.take_step(edit self, step: Step) {
+  match step {
+    :frames(count, level) => for _ in 0..count {
+      if @model.has_input { @tick() }
+      @receive(level)
+    }
+    :gap => @tick()
+    :dump(back, length) => {
+      stretch = @stretch(back, length)
+      @model.check_command(stretch, @delay.dump(stretch), is_dump: true)
+    }
+    :mute(back, length) => {
+      stretch = @stretch(back, length)
+      @model.check_command(stretch, @delay.mute(stretch), is_dump: false)
+    }
+    :dump_protection => {
+      stretch = @delay.last(@delay.protection())
+      caught = @delay.dump(stretch)
+      expect caught is :in_time(_) and stretch == @stretch(0, @model.waiting.size)
+      @model.check_command(stretch, caught, is_dump: true)
+    }
+  }
+}
+
+// However busy the program is, each missing frame comes back within the README's bound.
+fn Session.recover(edit self, level: fn(Int) -> u8) {
+  Setup { delay, spacing, patience } = @model.setup
+  @tick()
+  missing = delay - @model.waiting.size
+  for tick in 0..missing * (spacing + 2 * patience + 2) {
+    @receive(level(tick))
+    @tick()
+  }
+
+  expect @model.waiting.size == delay
+}
+
+// When the source stops, all that wasn't dumped airs.
+fn Session.drain(edit self) {
+  for _ in 0..2 * @model.setup.delay { @tick() }
+  expect @model.waiting.is_empty()
+}
+
+test "any session keeps the rules" (setup: Setup, steps: List<Step>, slope: u8) {
+  var session = Session.new(setup)
+  for step in steps { session.take_step(step) }
+  session.recover(tick => u8.wrap(tick * slope))
+  session.drain()
+}
+
+test "so does a long one, in which the rings go round many times" {
+  var session = Session.new(Setup { delay: 9, spacing: each(0, 4), patience: each(0, 3) })
+  var rng = random.new(7)
+  for _ in 0..600 {
+    session.take_step(match rng.below(12) {
+      0 => :gap
+      1 => :dump(rng.below(10), rng.below(5))
+      2 => :mute(rng.below(10), rng.below(5))
+      else => :frames(rng.below(10), u8(rng.below(100)))
+    })
+  }
+
+  expect session.model.repeats.size > 50
+  session.recover(tick => u8.wrap(-tick))
+  session.drain()
+}
