@@ -7,6 +7,8 @@
 
 pub module
 
+part proved
+
 import ./activity
 import ./pacer { Pacer }
 import ./rate
@@ -118,6 +120,7 @@ pub type Delay {
 pub fn Delay.new(settings: Settings, take holding: Frame) -> Delay {
   claim result.full_margin == settings.rate.ticks_covering(settings.delay)
   claim result.tags.size == 0 and identical(result.holding, old holding)
+  claim result.pacer.spacing == settings.rate.ticks_covering(settings.spacing)
 
   full_margin = settings.rate.ticks_covering(settings.delay)
   picture_size = holding.picture.size
@@ -206,6 +209,13 @@ pub fn Delay.tick(edit self) {
     or (@source is :holding)
       == (old @tags.size == 0
         or (old @aired_tag.number < 0 and old @now - (old self).number_at(0) < @full_margin))
+
+  // A repeat is of a frame that no command has withdrawn, and it keeps the spacing.
+  claim if @source is :repeat(_) {
+    old @can_repeat and (old @pacer).is_rested(old @now) and @pacer.last_repeat == old @now
+  } else {
+    @pacer.last_repeat == old @pacer.last_repeat
+  }
 
   @source = if @choose_repeat() { :repeat(@aired_tag.number) } else { @next_source() }
   if @source is :fresh(_) {
@@ -365,6 +375,10 @@ fn Delay.next_number(self) -> Int { @now + Int(@has_input) }
 
 // The claims above are written in terms of these definitions, which are never compiled.
 
+spec fn Frame.is_silent(self) -> Bool {
+  every sample in @sound { sample == 0 }
+}
+
 spec fn Output.shows(self, frame: Frame) -> Bool {
   @picture == frame.picture and @sound == frame.sound
 }
@@ -389,5 +403,5 @@ spec fn Delay.holds_muted(self, index: Int, before: Delay) -> Bool {
     and @number_at(index) == before.number_at(index)
     and @frames.at(index).picture == before.frames.at(index).picture
     and @frames.at(index).sound.size == before.frames.at(index).sound.size
-    and every sample in @frames.at(index).sound { sample == 0 }
+    and @frames.at(index).is_silent()
 }

@@ -18,6 +18,8 @@ pub type Pacer {
 pub fn Pacer.new(spacing: Int, patience: Int, calm: Int) -> Pacer {
   require patience >= 0
 
+  claim result.spacing == spacing and result.patience == patience and result.calm == calm
+
   Pacer { spacing, patience, calm }
 }
 

@@ -1,0 +1,113 @@
+// Laws about whole sessions. Each is a function that makes any calls in any order, and watches what
+// airs. Nothing runs them: they're only here to be proved.
+part of airdelay
+
+type Call = receive(List<u8>, List<i16>) | tick | dump(Stretch) | mute(Stretch)
+
+// Makes a call, and returns the source of what aired if it was a tick.
+fn Delay.make_call(edit self, call: Call) -> Source? {
+  match call {
+    :receive(picture, sound) => {
+      var frame = Frame { picture, sound }
+      _ = @receive(edit frame) catch _ { return none }
+    }
+    :dump(stretch) => _ = @dump(stretch) catch _ { return none }
+    :mute(stretch) => _ = @mute(stretch) catch _ { return none }
+    :tick => {
+      @tick()
+      return @output().source
+    }
+  }
+
+  none
+}
+
+// Once a stretch has been dumped, none of it ever airs, not even as a repeat.
+fn airs_after_dump(edit delay: Delay, stretch: Stretch, calls: [Call]) -> Bool fails NotReceived {
+  claim if succeeds { not result }
+
+  _ = delay.dump(stretch)
+  for call in calls {
+    invariant stretch.to <= delay.next_number()
+    invariant every i in 0..delay.tags.size { not stretch.has(delay.number_at(i)) }
+    invariant not (delay.can_repeat and stretch.has(delay.aired_tag.number))
+
+    if delay.make_call(call) is some(:fresh(number) | :repeat(number)) and stretch.has(number) {
+      return true
+    }
+  }
+
+  false
+}
+
+// Once a stretch has been muted, whatever airs of it is silent.
+fn sounds_after_mute(edit delay: Delay, stretch: Stretch, calls: [Call]) -> Bool fails NotReceived {
+  claim if succeeds { not result }
+
+  _ = delay.mute(stretch)
+  for call in calls {
+    invariant stretch.to <= delay.next_number()
+    invariant every i in 0..delay.tags.size {
+      if stretch.has(delay.number_at(i)) { delay.frames.at(i).is_silent() }
+    }
+
+    invariant if delay.can_repeat and stretch.has(delay.aired_tag.number) {
+      delay.aired.is_silent()
+    }
+
+    if delay.make_call(call) is some(:fresh(number) | :repeat(number)) and stretch.has(number) {
+      if delay.output().sound.any(sample => sample != 0) { return true }
+    }
+  }
+
+  false
+}
+
+// Frames air in order, and a repeat is always of the latest.
+fn airs_out_of_order(settings: Settings, take holding: Frame, calls: [Call]) -> Bool {
+  claim not result
+
+  var delay = Delay.new(settings, holding), latest = -1
+  for call in calls {
+    invariant latest == delay.aired_tag.number
+
+    source = delay.make_call(call)
+    if source is some(:repeat(number)) and number != latest { return true }
+    if source is some(:fresh(number)) {
+      if number <= latest { return true }
+      latest = number
+    }
+  }
+
+  false
+}
+
+// Repeats never come closer together than the spacing in the settings.
+fn repeats_too_soon(settings: Settings, take holding: Frame, calls: [Call]) -> Bool {
+  claim not result
+
+  spacing = settings.rate.ticks_covering(settings.spacing)
+  var delay = Delay.new(settings, holding), ticks = 0
+  var last_repeat: Int? = none
+  for call in calls {
+    invariant ticks == delay.now and spacing == delay.pacer.spacing
+    invariant last_repeat == delay.pacer.last_repeat
+
+    source = delay.make_call(call) else continue
+    if source is :repeat(_) {
+      if last_repeat is some(last) and ticks - last < spacing { return true }
+      last_repeat = ticks
+    }
+
+    ticks += 1
+  }
+
+  false
+}
+
+// A dump of all the protection that's reported is in time.
+fn protection_holds(edit delay: Delay) -> Bool {
+  claim succeeds and result
+
+  delay.dump(delay.last(delay.protection())) is :in_time(_)
+}
