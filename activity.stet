@@ -5,18 +5,37 @@
 // Sums are taken a run at a time, so that they fit in narrow vector lanes.
 const run_size = 1024
 
-// Returns the mean difference between two pictures' samples, in 256ths of a level.
+// Reading the whole of a large picture would cost as much as copying it. So it's cut into this many
+// bands, and one run of each is read.
+const band_count = 256
+
+// Returns the mean difference between two pictures' samples, in 256ths of a level. It's exact for
+// pictures of up to 256 KiB, and an estimate for larger ones.
 pub simd fn movement(before: [u8], after: [u8]) -> Int {
   require before.size == after.size
 
   if after.is_empty() { return 0 }
-  var total = 0
-  for start in 0..after.size by run_size {
-    end = min(start + run_size, after.size)
-    total += difference(before[start..end], after[start..end])
+  var total = 0, count = 0
+  for band in 0..band_count {
+    (from, to) = run_in_band(after.size, band)
+    total += difference(before[from..to], after[from..to])
+    count += to - from
   }
 
-  total * 256 / after.size
+  total * 256 / count
+}
+
+inline fn run_in_band(picture_size: Size, band: Int) -> (Int, Int) {
+  require 0 <= band < band_count
+
+  start = picture_size * band / band_count
+  end = picture_size * (band + 1) / band_count
+  if end - start <= run_size { return (start, end) }
+
+  // Runs at a fixed offset could all fall in the same columns, and miss the rest of the picture.
+  // Steps of 157/256, which is near the golden ratio, scatter them.
+  from = start + (end - start - run_size) * (band * 157 % 256) / 256
+  (from, from + run_size)
 }
 
 // Returns the mean magnitude of a sound's samples.

@@ -29,3 +29,38 @@ test "the highest scores don't overflow" {
   expect movement(List.filled(5000, u8(0)), List.filled(5000, u8(255))) == 255 * 256
   expect loudness(List.filled(5000, i16(-32_768))) == 32_768
 }
+
+test "the largest picture that's read whole has no sample left out" {
+  set_time_limit(120s)
+  size = 256 * 1024
+  var rng = random.new(1)
+  before = List.filled(size, u8(0))
+  after = List.filled_by(size, _ => u8(rng.below(256)))
+  expect movement(before, after) == plain_movement(before, after)
+}
+
+test "a change to the whole of a large picture is measured exactly" {
+  expect movement(List.filled(1_000_003, u8(9)), List.filled(1_000_003, u8(6))) == 3 * 256
+}
+
+// Whether any run reads part of a block of a picture. Its measures are in samples and rows.
+fn is_watched(width: Int, height: Int, left: Int, top: Int, across: Int, down: Int) -> Bool {
+  for band in top * band_count / height..=(top + down - 1) * band_count / height {
+    (from, to) = run_in_band(width * height, band)
+    for row in max(top, from / width)..min(top + down, to / width + 1) {
+      if from < row * width + left + across and row * width + left < to { return true }
+    }
+  }
+
+  false
+}
+
+test "no block of an eighth of a picture's width and height goes unwatched" {
+  (width, height) = each((1440, 576), (2560, 720), (3840, 1080), (4096, 2048), (7680, 2160))
+  for row in 0..=28 {
+    for column in 0..=28 {
+      left = column * width / 32
+      expect is_watched(width, height, left, row * height / 32, width / 8, height / 8)
+    }
+  }
+}
