@@ -11,18 +11,20 @@ const band_count = 256
 
 // Returns the mean difference between two pictures' samples, in 256ths of a level. It's exact for
 // pictures of up to 256 KiB, and an estimate for larger ones.
-pub simd fn movement(before: [u8], after: [u8]) -> Int {
+pub simd fn movement(before: [u8], after: [u8]) -> u16 {
   require before.size == after.size
 
   if after.is_empty() { return 0 }
   var total = 0, count = 0
   for band in 0..band_count {
+    invariant 0 <= total <= 255 * count
+
     (from, to) = run_in_band(after.size, band)
     total += difference(before[from..to], after[from..to])
     count += to - from
   }
 
-  total * 256 / count
+  u16(total * 256 / count)
 }
 
 inline fn run_in_band(picture_size: Size, band: Int) -> (Int, Int) {
@@ -39,18 +41,22 @@ inline fn run_in_band(picture_size: Size, band: Int) -> (Int, Int) {
 }
 
 // Returns the mean magnitude of a sound's samples.
-pub simd fn loudness(sound: [i16]) -> Int {
+pub simd fn loudness(sound: [i16]) -> u16 {
   if sound.is_empty() { return 0 }
-  var total = 0
+  var total: u64 = 0
   for start in 0..sound.size by run_size {
+    invariant 0 <= total <= 32_768 * start
+
     total += magnitude(sound[start..min(start + run_size, sound.size)])
   }
 
-  total / sound.size
+  u16(total / u64(sound.size))
 }
 
 inline fn difference(before: [u8], after: [u8]) -> u32 {
   require before.size == after.size, after.size <= run_size
+
+  claim result <= 255 * after.size
 
   var total: u32 = 0
   for i in 0..after.size { total += u32((i32(before[i]) - i32(after[i])).abs()) }
@@ -59,6 +65,8 @@ inline fn difference(before: [u8], after: [u8]) -> u32 {
 
 inline fn magnitude(sound: [i16]) -> u32 {
   require sound.size <= run_size
+
+  claim result <= 32_768 * sound.size
 
   var total: u32 = 0
   for sample in sound { total += sample.abs() }

@@ -9,6 +9,9 @@ pub module
 
 part proved
 
+// A panic would take the station off the air, so every index and sum has to be proved safe.
+must only panic explicitly
+
 import ./activity
 import ./pacer { Pacer }
 import ./rate
@@ -59,7 +62,7 @@ Rejected is Shown {
 }
 
 // The frames whose numbers are in `from..to`, which leaves out `to`.
-pub data Stretch { from: Size, to: Size } where from <= to
+pub data Stretch { from: Int, to: Int } where 0 <= from <= to
 
 pub fn Stretch.has(self, number: Int) -> Bool { @from <= number < @to }
 
@@ -75,9 +78,9 @@ NotReceived is Shown {
 }
 
 // What the delay knows about a frame.
-type Tag { number: Int = -1, movement: Int = 0, loudness: Int = 0, is_dumped: Bool = false }
+type Tag { number: Int = -1, movement: u16 = 0, loudness: u16 = 0, is_dumped: Bool = false }
 
-fn Tag.activity(self) -> Int { @movement + @loudness }
+fn Tag.activity(self) -> Int { Int(@movement) + @loudness }
 
 pub type Delay {
   rate: Rate,
@@ -109,11 +112,16 @@ pub type Delay {
     every earlier in 0..i { @number_at(earlier) < @number_at(i) }
   }
 
+  claim @aired_tag.number >= -1
   claim every i in 0..@tags.size { @aired_tag.number < @number_at(i) }
 
   // Each frame took a tick of its own to come in.
   claim every i in 0..@tags.size { @number_at(i) + (@tags.size - i) <= @next_number() }
   claim @aired_tag.number + @tags.size < @next_number()
+
+  // The pictures are all one size, so each can be compared with the one before.
+  claim @aired.picture.size == @holding.picture.size
+  claim every i in 0..@frames.size { @frames.at(i).picture.size == @holding.picture.size }
 
 // Makes a delay, with all the memory that it will need. Every picture has to be the same size as
 // the holding one.
@@ -122,7 +130,9 @@ pub fn Delay.new(settings: Settings, take holding: Frame) -> Delay {
   claim result.tags.size == 0 and identical(result.holding, old holding)
   claim result.pacer.spacing == settings.rate.ticks_covering(settings.spacing)
 
-  full_margin = settings.rate.ticks_covering(settings.delay)
+  full_margin = Size.of(settings.rate.ticks_covering(settings.delay))
+    else panic("the delay is too long to fit in memory")
+
   picture_size = holding.picture.size
   sound_size = holding.sound.size
 

@@ -4,20 +4,21 @@
 // calm one will do. Some programs are never calm, so after that the search settles for the calmest
 // that it can find in as many frames again.
 
+// A count of ticks, which is never more than a Duration's count of microseconds.
+type Ticks = Int where 0 <= it <= 1 << 60
+
 pub type Pacer {
-  pub readonly spacing: Int,              // In ticks.
-  pub readonly patience: Int,             // In frames.
-  pub readonly calm: Int,                 // The most activity that counts as still and quiet.
-  pub readonly last_repeat: Int? = none,  // The tick that it went out on.
+  pub readonly spacing: Ticks,
+  patience: Ticks,
+  calm: Int,                               // The most activity that counts as still and quiet.
+  pub readonly last_repeat: Size? = none,  // The tick that it went out on.
 
   // How many frames this search has passed over, and the lowest activity among them.
-  pub readonly passed: Int = 0,
+  passed: Int = 0,
   lowest_passed: Int = Int.max_value(),
 } where 0 <= passed <= 2 * patience
 
-pub fn Pacer.new(spacing: Int, patience: Int, calm: Int) -> Pacer {
-  require patience >= 0
-
+pub fn Pacer.new(spacing: Ticks, patience: Ticks, calm: Int) -> Pacer {
   claim result.spacing == spacing and result.patience == patience and result.calm == calm
 
   Pacer { spacing, patience, calm }
@@ -32,6 +33,23 @@ pub fn Pacer.offer(
   waiting: Size,
   upcoming: pure fn(Int) -> Int,
 ) -> Bool {
+  // No frame is repeated if that would rule out a calmer one that's in sight.
+  spec in_sight = min(waiting, (old self).chances_left())
+
+  claim if result {
+    every i in 0..min(in_sight, @spacing) { activity <= upcoming(i) }
+  }
+
+  // A busy frame is a last resort, and then it's the calmest that's in sight.
+  claim if result and activity > @calm {
+    old @passed >= @patience and every i in 0..in_sight { activity <= upcoming(i) }
+  }
+
+  // Every search ends in a repeat.
+  claim if (old self).is_rested(now) and not result {
+    0 <= @chances_left() < (old self).chances_left()
+  }
+
   if not @is_rested(now) { return false }
 
   is_chosen = @is_best_chance(activity, waiting, upcoming)
@@ -53,7 +71,7 @@ pub fn Pacer.is_rested(self, now: Size) -> Bool {
 }
 
 // Returns how many more frames this search may pass over.
-pub fn Pacer.chances_left(self) -> Int { 2 * @patience - @passed }
+fn Pacer.chances_left(self) -> Int { 2 * @patience - @passed }
 
 fn Pacer.is_best_chance(self, activity: Int, waiting: Size, upcoming: pure fn(Int) -> Int) -> Bool {
   in_sight = min(waiting, @chances_left())

@@ -22,7 +22,12 @@ pub fn Rate.ticks_covering(self, span: Span) -> Int {
 
 // Returns how long these ticks last. It rounds down, so that protection is never overstated.
 pub fn Rate.span_of(self, ticks: Size) -> Span {
-  claim result.micros() * @frames <= ticks * @seconds * micros_per_second
+  spec exact = ticks * @seconds * micros_per_second
+
+  claim result.micros() * @frames <= exact
+
+  // A Duration stops at about 36,000 years.
+  claim exact < (result.micros() + 1) * @frames or result.micros() == 1 << 60
 
   micros = ticks.mul_div(@seconds * micros_per_second, @frames, :floor)
     else panic("the ticks last longer than any Duration")
