@@ -123,6 +123,13 @@ pub type Delay {
   claim @aired.picture.size == @holding.picture.size
   claim every i in 0..@frames.size { @frames.at(i).picture.size == @holding.picture.size }
 
+  // What was set up stays as it was, and only a tick changes the frame that a repeat would show.
+  claim every pub method {
+    @rate == old @rate and @full_margin == old @full_margin and identical(@holding, old @holding)
+  }
+
+  claim every pub method except [tick] { identical(@aired, old @aired) }
+
 // Makes a delay, with all the memory that it will need. Every picture has to be the same size as
 // the holding one.
 pub fn Delay.new(settings: Settings, take holding: Frame) -> Delay {
