@@ -13,3 +13,13 @@
 5. If it says that I have so many seconds of protection, I can still dump that many.
 6. After a dump my delay comes back, where the program is stillest and quietest, and never grows past what I chose.
 7. No picture is ever copied.
+
+## Other rules
+- Every span, in the settings or in `last`, is rounded up to whole ticks. Protection is rounded down to the microsecond.
+- Between `receive` and `tick`, the new frame is already waiting: it can be dumped or muted, and it counts as protection.
+- A frame is repeated at most once, straight after it airs, and not at all if a dump or a mute names it in between.
+- Repeats only happen on ticks when a frame comes in, so a program that has ended drains without any. They also make up for frames that never came.
+- When the source comes back after the holding picture, it goes out live, and the margin is rebuilt by repeats.
+- A late dump or mute still acts on the part of its stretch that's waiting.
+- Neither a dump nor a mute can be undone. A muted frame counts as quiet when repeats are chosen.
+- A spare holds an old frame that has aired, or zeros, and never one that was dumped in time. Its sound has that old frame's length.

@@ -1,2 +1,72 @@
 # airdelay
-A broadcast safety delay, as a Stet package. SPEC.md says what it's for.
+A broadcast safety delay, as a Stet package. It runs a live program a few seconds late, so that an operator can dump or mute a stretch before it airs. After a dump, it wins the time back by repeating frames where movement and sound are lowest. Frames and their audio wait in a ring of buffers that are swapped in and out, so no picture is copied.
+
+Add it with `stet add DIR studio/airdelay`, where DIR is this folder.
+
+```stet
+import studio/airdelay { Delay, Frame, Rate, Settings }
+
+fn main() {
+  settings = Settings { rate: Rate { frames: 25 }, delay: 2s, spacing: 200ms }
+  holding = Frame.blank(picture_size: 64 * 36, sound_size: 1920)
+  var delay = Delay.new(settings, holding)
+  var frame = Frame.blank(picture_size: 64 * 36, sound_size: 1920)
+
+  for now in 0..250 {
+    frame.picture.fill(128)  // Capture all of the picture and the sound here.
+    frame.sound.fill(0)
+    _ = delay.receive(edit frame)  // This leaves a spare in `frame`.
+
+    if now == 100 and delay.dump(delay.last(1s)) is :late(_) { Log.line("some of that aired") }
+
+    delay.tick()
+    output = delay.output()  // Air output.picture and output.sound here.
+    if now % 50 == 0 { Console.print("{output.source}: {output.protection} of protection") }
+  }
+}
+```
+
+demo/main.stet runs a simulated studio through a delay, and draws what airs. Build it with `stet build demo/main.stet -o tmp/demo`, and run `tmp/demo`.
+
+## Calls
+The package has no clock of its own. On each of your ticks, `receive` the frame that came in, if there was one, call `tick`, and air the `output`. A frame's number is the tick that it came in on, counted from 0.
+
+| Call | What it does |
+|-|-|
+| `Delay.new(settings, holding)` | Allocates every buffer: about one frame for each tick of the delay. The holding frame airs until the first frame has had the whole delay, and whenever there's nothing else. |
+| `receive(edit frame)` | Takes a frame, leaves a spare in its place, and returns its number. It fails if the picture isn't the holding picture's size, or if a frame has already come in on this tick. Sound can be any length. |
+| `tick()` | Chooses what goes out: the next frame, a repeat or the holding frame. |
+| `output()` | Lends that picture and sound, and gives their `source` and the `protection`. |
+| `protection()` | Returns how much of the program is waiting, and so can still be dumped. |
+| `last(span)` | Returns the stretch that came in during the last `span`. For any other, write `Stretch { from, to }` with frame numbers. |
+| `dump(stretch)`, `mute(stretch)` | Skips the stretch's waiting frames, or erases their sound. The result is `:in_time(frames)`, or `:late(frames)` if the output had already reached the stretch. If the stretch runs into the future, they fail and change nothing. |
+
+| Setting | What it means |
+|-|-|
+| `rate` | The frame rate. 29.97 is `Rate { frames: 30_000, seconds: 1001 }`. |
+| `delay` | How late the program runs when its margin is full. |
+| `spacing` | The least time from one repeat to the next. |
+| `calm` (768) | The most that a still, quiet frame's movement and loudness add up to. Movement is the mean change in the picture's 8-bit samples, in 256ths of a level, and loudness is the mean magnitude of the 16-bit sound. Raise it for a noisy camera or room. |
+| `patience` (3s) | How long to wait for a calm frame, before settling for the calmest in as long again. While frames keep coming and the operator does nothing, each missing frame is won back within `spacing`, twice `patience` and two ticks. |
+
+## What's proved
+These hold for any frames and any order of calls. proved.stet has the laws about whole sessions.
+- No frame of a dumped stretch airs after the dump, even as a repeat. Whatever airs of a muted stretch after the mute is silent.
+- Frames air in order, and a frame only leaves the queue by airing or by being dumped. It airs with the picture and the sound that it came in with, unless it was muted.
+- Each tick's output is the next frame, the latest frame again or the holding frame. The holding frame airs only if nothing is waiting, or the first frame hasn't had its delay.
+- Repeats never come closer together than the spacing.
+- A dump of all the protection that's reported is in time, and the delay never grows past its setting.
+- Going by the scores that it's given, the search for a repeat never picks a frame if it could wait for a calmer one within the spacing. It picks a busy frame only once its patience has run out.
+- `receive`, `tick`, `output`, `dump` and `mute` never allocate, so they make no new picture.
+- No index or sum can fail. It can still panic if the delay is too long to fit in memory or in a Duration, or after 2^56 ticks.
+
+## What's only tested
+- That the whole delay comes back within the time given above, and that every waiting frame airs once the source stops. tests/rules.tests checks these, and the rules above, on generated sessions against a plain model.
+- That the protection that's reported is all that's waiting, and not less.
+- The scores for movement and loudness, and that the search is given the right ones. A picture of over 256 KiB is sampled, so a small movement can be missed.
+- That a dumped frame's buffers are wiped before they come back as a spare.
+
+That pictures are swapped, and not copied into buffers that already exist, rests on the types: a Frame can't be copied, and nor can a ring's items.
+
+## Speed
+bench/main.stet times three minutes at 59.94 frames a second, with 16 channels of sound and a delay of seven seconds. On one x86-64 core, a tick's calls typically take 60 µs for HD and 80 µs for UHD. The slowest tick took 0.7 ms for HD and 2 ms for UHD, and muting all seven seconds takes 1 ms.
