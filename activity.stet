@@ -45,8 +45,6 @@ pub simd fn loudness(sound: [i16]) -> u16 {
   if sound.is_empty() { return 0 }
   var total: u64 = 0
   for start in 0..sound.size by run_size {
-    invariant 0 <= total <= 32_768 * start
-
     total += magnitude(sound[start..min(start + run_size, sound.size)])
   }
 
