@@ -54,7 +54,7 @@ These hold for any frames and any order of calls. proved.stet has the laws about
 - No frame of a dumped stretch airs after the dump, even as a repeat. Whatever airs of a muted stretch after the mute is silent.
 - Frames air in order, and a frame only leaves the queue by airing or by being dumped. It airs with the picture and the sound that it came in with, unless it was muted.
 - Each tick's output is the next frame, the latest frame again or the holding frame. The holding frame airs only if nothing is waiting, or the first frame hasn't had its delay.
-- Repeats never come closer together than the spacing.
+- Repeats never come closer together than the spacing. A frame is repeated at most once, on the tick after it first airs.
 - A dump of all the protection that's reported is in time, and the delay never grows past its setting.
 - Going by the scores that it's given, the search for a repeat never picks a frame if it could wait for a calmer one within the spacing. It picks a busy frame only once its patience has run out.
 - `receive`, `tick`, `output`, `dump` and `mute` never allocate, so they make no new picture.

@@ -48,6 +48,15 @@ test "the holding picture airs until the first frame has had the whole delay" {
   expect delay.play(8) == "H H H 0 1 2 3 4"
 }
 
+test "at 29.97 frames a second, the delay and the spacing are rounded up" {
+  rate = Rate { frames: 30_000, seconds: 1001 }
+  settings = Settings { rate, delay: 101ms, spacing: 67ms, calm: anything_is_calm }
+  var delay = Delay.new(settings, marked(holding_mark))
+  expect delay.play(6) == "H H H H 0 1" and delay.protection() == 133_466us
+  expect delay.dump(delay.last(delay.protection())) == :in_time(4)
+  expect delay.play(13) == "1r 6 7 7r 8 9 9r 10 11 11r 12 13 14"
+}
+
 test "a source that starts late still gets the whole delay" {
   var delay = delay_of(300ms)
   expect delay.play(5, has_input: false) == "H H H H H"
@@ -190,6 +199,14 @@ test "after a dump, spaced repeats restore the delay, and then stop" {
   _ = delay.dump(delay.last(300ms))
   expect delay.play(14) == "2r 3 4 4r 8 9 9r 10 11 12 13 14 15 16"
   expect delay.protection() == 500ms
+}
+
+test "a frame is repeated only once, even with no spacing" {
+  settings = Settings { rate: ten_a_second, delay: 300ms, spacing: 0s, patience: 0s }
+  var delay = Delay.new(settings, marked(holding_mark))
+  expect delay.play(4) == "H H H 0"
+  _ = delay.dump(delay.last(300ms))
+  expect delay.play(7) == "0r 4 4r 5 5r 6 7"
 }
 
 test "a frame that a late command named isn't repeated" {

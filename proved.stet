@@ -82,6 +82,22 @@ fn airs_out_of_order(settings: Settings, take holding: Frame, calls: [Call]) -> 
   false
 }
 
+// A repeat comes on the tick after its frame first aired, so no frame is repeated twice.
+fn repeats_out_of_turn(settings: Settings, take holding: Frame, calls: [Call]) -> Bool {
+  claim not result
+
+  var delay = Delay.new(settings, holding), previous = Source.holding
+  for call in calls {
+    invariant if delay.can_repeat { previous == :fresh(delay.aired_tag.number) }
+
+    source = delay.make_call(call) else continue
+    if source is :repeat(number) and previous != :fresh(number) { return true }
+    previous = source
+  }
+
+  false
+}
+
 // Repeats never come closer together than the spacing in the settings.
 fn repeats_too_soon(settings: Settings, take holding: Frame, calls: [Call]) -> Bool {
   claim not result

@@ -1,12 +1,38 @@
 // Runs generated sessions against a model that's written from the spec's words. The model doesn't
 // choose repeats. It checks that each one was allowed, and that they come often enough.
-import airdelay { Caught, Delay, Frame, Output, Rate, Settings, Stretch }
+import airdelay { Caught, Delay, Frame, Output, Rate, Settings, Source, Stretch }
 import random
 
-const tick_time = 40ms
+table Standard | frames: Int | seconds: Int {
+  pal          | 25          | 1
+  film         | 24_000      | 1001
+  ntsc         | 30_000      | 1001
+  double_ntsc  | 60_000      | 1001
+}
+
+fn Standard.rate(self) -> Rate { Rate { frames: @frames, seconds: @seconds } }
 
 type Few = Int where 0 <= it <= 9
-data Setup { delay: Few, spacing: Few, patience: Few }
+
+// Many spans round up to the same number of ticks. This says which of them a session uses.
+type Fit = longest | middle | shortest
+
+// The model counts in ticks, and the delay is given spans.
+data Setup { rate: Rate, fit: Fit, delay: Few, spacing: Few, patience: Few }
+
+fn Setup.time_of(self, ticks: Int) -> Duration {
+  ticks * @rate.seconds * 1_000_000 / @rate.frames * 1us
+}
+
+fn Setup.span_for(self, ticks: Int) -> Duration {
+  if ticks == 0 { return 0s }
+  shortest = @time_of(ticks - 1) + 1us
+  match @fit {
+    :longest => @time_of(ticks)
+    :middle => (shortest + @time_of(ticks)) / 2
+    :shortest => shortest
+  }
+}
 
 // A command's stretch ends `back` frames ago.
 type Step =
@@ -28,6 +54,7 @@ type Model {
   setup: Setup,
   now: Int = 0,
   has_input: Bool = false,
+  source: Source = :holding,
   waiting: List<Shot> = [],
   aired: List<Shot> = [],
   missed: Set<Int> = Set(),  // The frames that had already aired when a command named them.
@@ -45,6 +72,7 @@ fn Model.check_tick(edit self, output: Output) {
     :repeat(number) => {
       shot = @aired[@aired.size - 1]
       expect number == shot.number and shot.is_shown_by(output) and not @missed.has(number)
+      expect @source == :fresh(number) and @has_input
       expect @repeats.all(tick => @now - tick >= @setup.spacing)
       @repeats.push(@now)
     }
@@ -56,7 +84,8 @@ fn Model.check_tick(edit self, output: Output) {
     }
   }
 
-  expect output.protection == @waiting.size * tick_time and @waiting.size <= @setup.delay
+  expect output.protection == @setup.time_of(@waiting.size) and @waiting.size <= @setup.delay
+  @source = output.source
   @now += 1
   @has_input = false
 }
@@ -78,10 +107,10 @@ type Session { delay: Delay, model: Model, spare: Frame }
 
 fn Session.new(setup: Setup) -> Session {
   settings = Settings {
-    rate: Rate { frames: 25 },
-    delay: setup.delay * tick_time,
-    spacing: setup.spacing * tick_time,
-    patience: setup.patience * tick_time,
+    rate: setup.rate,
+    delay: setup.span_for(setup.delay),
+    spacing: setup.span_for(setup.spacing),
+    patience: setup.span_for(setup.patience),
   }
 
   Session {
@@ -138,7 +167,7 @@ fn Session.take_step(edit self, step: Step) {
 
 // However busy the program is, each missing frame comes back within the README's bound.
 fn Session.recover(edit self, level: fn(Int) -> u8) {
-  Setup { delay, spacing, patience } = @model.setup
+  Setup { delay, spacing, patience, .. } = @model.setup
   @tick()
   missing = delay - @model.waiting.size
   for tick in 0..missing * (spacing + 2 * patience + 2) {
@@ -155,15 +184,24 @@ fn Session.drain(edit self) {
   expect @model.waiting.is_empty()
 }
 
-test "any session keeps the rules" (setup: Setup, steps: List<Step>, slope: u8) {
+fn check_session(setup: Setup, steps: [Step], slope: u8) {
   var session = Session.new(setup)
   for step in steps { session.take_step(step) }
   session.recover(tick => u8.wrap(tick * slope))
   session.drain()
 }
 
+test "any session keeps the rules" (setup: Setup, steps: List<Step>, slope: u8) {
+  check_session(setup, steps, slope)
+  for standard in Standard.all {
+    check_session(Setup { ..setup, rate: standard.rate() }, steps, slope)
+  }
+}
+
 test "so does a long one, in which the rings go round many times" {
-  var session = Session.new(Setup { delay: 9, spacing: each(0, 4), patience: each(0, 3) })
+  (rate, fit) = each((Standard.pal.rate(), Fit.longest), (Standard.ntsc.rate(), Fit.shortest))
+  setup = Setup { rate, fit, delay: 9, spacing: each(0, 4), patience: each(0, 3) }
+  var session = Session.new(setup)
   var rng = random.new(7)
   for _ in 0..600 {
     session.take_step(match rng.below(12) {
