@@ -51,7 +51,7 @@ The package has no clock of its own. On each of your ticks, `receive` the frame 
 
 ## What's proved
 These hold for any frames and any order of calls. proved.stet has the laws about whole sessions.
-- No frame of a dumped stretch airs after the dump, even as a repeat. Whatever airs of a muted stretch after the mute is silent.
+- After a dump, `output` never gives a frame of that stretch, and after a mute, whatever it gives of that stretch is silent. That covers repeats, and a command that lands between `tick` and `output`.
 - Frames air in order, and a frame only leaves the queue by airing or by being dumped. It airs with the picture and the sound that it came in with, unless it was muted.
 - Each tick's output is the next frame, the latest frame again or the holding frame. The holding frame airs only if nothing is waiting, or the first frame hasn't had its delay.
 - Repeats never come closer together than the spacing. A frame is repeated at most once, on the tick after it first airs.

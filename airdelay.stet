@@ -96,7 +96,7 @@ pub type Delay {
   aired: Frame,
   aired_tag: Tag = Tag {},
   can_repeat: Bool = false,   // Whether it has aired just once, and no command has named it since.
-  source: Source = :holding,  // What the latest tick chose.
+  source: Source = :holding,  // What the latest tick chose, unless a dump has withdrawn it.
 
   now: Size = 0,            // The tick that goes out next.
   has_input: Bool = false,  // Whether a frame has come in on that tick.
@@ -123,12 +123,25 @@ pub type Delay {
   claim @aired.picture.size == @holding.picture.size
   claim every i in 0..@frames.size { @frames.at(i).picture.size == @holding.picture.size }
 
-  // What was set up stays as it was, and only a tick changes the frame that a repeat would show.
+  // The output is labeled with the number of the frame that it shows.
+  claim if @source is :fresh(number) | :repeat(number) { number == @aired_tag.number }
+  claim if @can_repeat { @source is :fresh(_) }
+
+  // What was set up stays as it was.
   claim every pub method {
     @rate == old @rate and @full_margin == old @full_margin and identical(@holding, old @holding)
   }
 
-  claim every pub method except [tick] { identical(@aired, old @aired) }
+  // Only a tick moves the program on, and only a mute changes the frame that's on air.
+  claim every pub method except [tick] {
+    @now == old @now
+      and identical(@pacer, old @pacer)
+      and @aired_tag.number == old @aired_tag.number
+      and (old @can_repeat or not @can_repeat)
+  }
+
+  claim every pub method except [tick, mute] { identical(@aired, old @aired) }
+  claim every pub method except [tick, dump] { @source == old @source }
 
 // Makes a delay, with all the memory that it will need. Every picture has to be the same size as
 // the holding one.
@@ -205,7 +218,8 @@ pub fn Delay.receive(edit self, edit frame: Frame) -> Int fails Rejected {
 pub fn Delay.tick(edit self) {
   claim never allocates
   claim never frees
-  claim @now == old @now + 1
+  claim @now == old @now + 1 and not @has_input
+  claim @can_repeat == (@source is :fresh(_))
 
   // A frame leaves the queue only by airing, from the front, with its own picture and sound.
   claim if @output() returns output {
@@ -245,7 +259,8 @@ pub fn Delay.tick(edit self) {
   @now += 1
 }
 
-// Returns what the latest tick chose to air.
+// Returns what the latest tick chose to air. If that frame has since been muted it's silent, and if
+// it has been dumped the holding frame takes its place.
 pub fn Delay.output(self) -> Output {
   claim never allocates
   claim result.source == @source and result.protection == @protection()
@@ -280,6 +295,8 @@ pub fn Delay.dump(edit self, stretch: Stretch) -> Caught fails NotReceived {
     every i in 0..@tags.size { not stretch.has(@number_at(i)) }
   }
 
+  claim @source == if succeeds and stretch.has(@aired_tag.number) { :holding } else { old @source }
+
   // The frames before the stretch and after it stay as they were.
   spec start = (old self).count_before(stretch.from)
   spec gap = (old self).count_before(stretch.to) - start
@@ -299,7 +316,15 @@ pub fn Delay.dump(edit self, stretch: Stretch) -> Caught fails NotReceived {
 
   @frames.remove_range(from, to)
   @tags.remove_range(from, to)
-  @finish_command(stretch, to - from)
+
+  // The caller may not have aired the latest tick's frame yet.
+  if stretch.has(@aired_tag.number) {
+    @aired_tag.is_dumped = true
+    @source = :holding
+    @can_repeat = false
+  }
+
+  @caught(stretch, to - from)
 }
 
 // Erases the sound of the waiting frames of a stretch. Their pictures still air, and the delay
@@ -321,6 +346,12 @@ pub fn Delay.mute(edit self, stretch: Stretch) -> Caught fails NotReceived {
     }
   }
 
+  claim if succeeds and stretch.has(@aired_tag.number) {
+    @aired.is_muted(old @aired)
+  } else {
+    identical(@aired, old @aired)
+  }
+
   (from, to) = @locate(stretch)
   for index in from..to {
     invariant every i in 0..@tags.size {
@@ -331,7 +362,13 @@ pub fn Delay.mute(edit self, stretch: Stretch) -> Caught fails NotReceived {
     @tags.at(index).loudness = 0
   }
 
-  @finish_command(stretch, to - from)
+  // The caller may not have aired the latest tick's frame yet.
+  if stretch.has(@aired_tag.number) {
+    @aired.sound.fill(0)
+    @can_repeat = false
+  }
+
+  @caught(stretch, to - from)
 }
 
 fn Delay.choose_repeat(edit self) -> Bool {
@@ -368,10 +405,7 @@ fn Delay.count_before(self, number: Int) -> Size {
   count
 }
 
-fn Delay.finish_command(edit self, stretch: Stretch, count: Size) -> Caught {
-  // It's too late to stop the frame that's on air, but it mustn't go out again.
-  if stretch.has(@aired_tag.number) { @can_repeat = false }
-
+fn Delay.caught(self, stretch: Stretch, count: Size) -> Caught {
   is_late = stretch.from < stretch.to and stretch.from <= @aired_tag.number
   if is_late { :late(count) } else { :in_time(count) }
 }
@@ -396,6 +430,10 @@ spec fn Frame.is_silent(self) -> Bool {
   every sample in @sound { sample == 0 }
 }
 
+spec fn Frame.is_muted(self, original: Frame) -> Bool {
+  @picture == original.picture and @sound.size == original.sound.size and @is_silent()
+}
+
 spec fn Output.shows(self, frame: Frame) -> Bool {
   @picture == frame.picture and @sound == frame.sound
 }
@@ -418,7 +456,5 @@ spec fn Delay.holds_muted(self, index: Int, before: Delay) -> Bool {
   0 <= index < @tags.size
     and index < before.tags.size
     and @number_at(index) == before.number_at(index)
-    and @frames.at(index).picture == before.frames.at(index).picture
-    and @frames.at(index).sound.size == before.frames.at(index).sound.size
-    and @frames.at(index).is_silent()
+    and @frames.at(index).is_muted(before.frames.at(index))
 }

@@ -159,7 +159,7 @@ test "a frame can be dumped on the tick that it came in, even with no delay" {
 
 test "a capture that writes nothing can't bring a dumped frame back" {
   var delay = running_delay(), frame = Frame.blank(2, 1)
-  stretch = Stretch { from: each(3..6), to: each(6..9) }
+  stretch = Stretch { from: each(2..6), to: each(6..9) }
   _ = delay.dump(stretch)
   for _ in 0..20 {
     _ = delay.receive(edit frame)
@@ -183,6 +183,20 @@ test "a late mute says so, and one from the future is refused" {
   expect delay.mute(Stretch { from: 5, to: 9 }) fails NotReceived {}
   expect delay.mute(Stretch { from: 0, to: 4 }) == :late(1)
   expect delay.play(3) == "3m 4 5"
+}
+
+test "a dump between a tick and its output puts up the holding frame" {
+  var delay = running_delay()
+  expect delay.dump(Stretch { from: 1, to: 2 }) == :late(0) and describe(delay.output()) == "2"
+  expect delay.dump(Stretch { from: 2, to: 4 }) == :late(1) and describe(delay.output()) == "H"
+  expect delay.play(2) == "4 5"
+}
+
+test "a mute between a tick and its output silences it" {
+  var delay = running_delay()
+  expect delay.mute(Stretch { from: 1, to: 2 }) == :late(0) and describe(delay.output()) == "2"
+  expect delay.mute(Stretch { from: 2, to: 4 }) == :late(1) and describe(delay.output()) == "2m"
+  expect delay.play(2) == "3m 4"
 }
 
 test "a mute stays with its frames when a dump moves them" {

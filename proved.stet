@@ -1,5 +1,6 @@
 // Laws about whole sessions. Each is a function that makes any calls in any order, and watches what
-// airs. Nothing runs them: they're only here to be proved.
+// airs. Nothing runs them: they're only here to be proved. A session can stop after any call, so
+// what a law finds at the end of one holds all the way through.
 part of airdelay
 
 type Call = receive(List<u8>, List<i16>) | tick | dump(Stretch) | mute(Stretch)
@@ -22,7 +23,11 @@ fn Delay.make_call(edit self, call: Call) -> Source? {
   none
 }
 
-// Once a stretch has been dumped, none of it ever airs, not even as a repeat.
+fn Output.is_from(self, stretch: Stretch) -> Bool {
+  @source is :fresh(number) | :repeat(number) and stretch.has(number)
+}
+
+// Once a stretch has been dumped, the output never gives any of it, whenever it's read.
 fn airs_after_dump(edit delay: Delay, stretch: Stretch, calls: [Call]) -> Bool fails NotReceived {
   claim if succeeds { not result }
 
@@ -30,17 +35,15 @@ fn airs_after_dump(edit delay: Delay, stretch: Stretch, calls: [Call]) -> Bool f
   for call in calls {
     invariant stretch.to <= delay.next_number()
     invariant every i in 0..delay.tags.size { not stretch.has(delay.number_at(i)) }
-    invariant not (delay.can_repeat and stretch.has(delay.aired_tag.number))
+    invariant if stretch.has(delay.aired_tag.number) { delay.source is :holding }
 
-    if delay.make_call(call) is some(:fresh(number) | :repeat(number)) and stretch.has(number) {
-      return true
-    }
+    _ = delay.make_call(call)
   }
 
-  false
+  delay.output().is_from(stretch)
 }
 
-// Once a stretch has been muted, whatever airs of it is silent.
+// Once a stretch has been muted, whatever the output gives of it is silent, whenever it's read.
 fn sounds_after_mute(edit delay: Delay, stretch: Stretch, calls: [Call]) -> Bool fails NotReceived {
   claim if succeeds { not result }
 
@@ -51,16 +54,12 @@ fn sounds_after_mute(edit delay: Delay, stretch: Stretch, calls: [Call]) -> Bool
       if stretch.has(delay.number_at(i)) { delay.frames.at(i).is_silent() }
     }
 
-    invariant if delay.can_repeat and stretch.has(delay.aired_tag.number) {
-      delay.aired.is_silent()
-    }
+    invariant if stretch.has(delay.aired_tag.number) { delay.aired.is_silent() }
 
-    if delay.make_call(call) is some(:fresh(number) | :repeat(number)) and stretch.has(number) {
-      if delay.output().sound.any(sample => sample != 0) { return true }
-    }
+    _ = delay.make_call(call)
   }
 
-  false
+  delay.output().is_from(stretch) and delay.output().sound.any(sample => sample != 0)
 }
 
 // Frames air in order, and a repeat is always of the latest.

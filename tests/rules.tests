@@ -101,6 +101,17 @@ fn Model.check_command(edit self, stretch: Stretch, caught: Caught, is_dump: Boo
   for edit shot in @waiting {
     if numbers.has(shot.number) { shot.sound.fill(0) }
   }
+
+  if @source is :fresh(number) | :repeat(number) and numbers.has(number) {
+    if is_dump { @source = :holding } else { @aired[@aired.size - 1].sound.fill(0) }
+  }
+}
+
+// The output can be read at any time, and not only straight after a tick.
+fn Model.check_output(self, output: Output) {
+  shot = if @source is :holding { holding } else { @aired[@aired.size - 1] }
+  expect output.source == @source and shot.is_shown_by(output)
+  expect output.protection == @setup.time_of(@waiting.size)
 }
 
 type Session { delay: Delay, model: Model, spare: Frame }
@@ -163,6 +174,8 @@ fn Session.take_step(edit self, step: Step) {
       @model.check_command(stretch, caught, is_dump: true)
     }
   }
+
+  @model.check_output(@delay.output())
 }
 
 // However busy the program is, each missing frame comes back within the README's bound.
