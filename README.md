@@ -47,7 +47,7 @@ The package has no clock of its own. On each of your ticks, `receive` the frame 
 | `delay` | How late the program runs when its margin is full. |
 | `spacing` | The least time from one repeat to the next. |
 | `calm` (768) | The most that a still, quiet frame's movement and loudness add up to. Movement is the mean change in the picture's 8-bit samples, in 256ths of a level, and loudness is the mean magnitude of the 16-bit sound. Raise it for a noisy camera or room. |
-| `patience` (3s) | How long to wait for a calm frame, before settling for the calmest in as long again. While frames keep coming and the operator does nothing, each missing frame is won back within `spacing`, twice `patience` and two ticks. |
+| `patience` (3s) | How long to wait for a calm frame, before settling for the calmest in as long again. Repeats start when the cut reaches the air. From then on, while frames keep coming and the operator does nothing, each missing frame is won back within `spacing`, twice `patience` and two ticks. |
 
 ## What's proved
 These hold for any frames and any order of calls. proved.stet has the laws about whole sessions.
@@ -55,7 +55,8 @@ These hold for any frames and any order of calls. proved.stet has the laws about
 - Frames air in order, and a frame only leaves the queue by airing or by being dumped. It airs with the picture and the sound that it came in with, unless it was muted.
 - Each tick's output is the next frame, the latest frame again or the holding frame. The holding frame airs only if nothing is waiting, or the first frame hasn't had its delay.
 - Repeats never come closer together than the spacing. A frame is repeated at most once, on the tick after it first airs.
-- A dump of all the protection that's reported is in time, and the delay never grows past its setting.
+- A dump of all the protection that's reported is in time.
+- No frame waits longer than `delay`, rounded up to whole ticks, and the first to air waits just that long.
 - Going by the scores that it's given, the search for a repeat never picks a frame if it could wait for a calmer one within the spacing. It picks a busy frame only once its patience has run out.
 - `receive`, `tick`, `output`, `dump` and `mute` never allocate, so they make no new picture.
 - No index or sum can fail. It can still panic if the delay is too long to fit in memory or in a Duration, or after 2^56 ticks.

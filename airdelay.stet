@@ -104,7 +104,8 @@ pub type Delay {
   claim @frames.size == @tags.size
   claim @frames.capacity() == @full_margin + 1 and @tags.capacity() == @full_margin + 1
 
-  // The delay never grows past what was asked for, so there's always room for the next frame.
+  // No frame waits for longer than was asked for, so there's always room for the next.
+  claim every i in 0..@tags.size { @now - @number_at(i) <= @full_margin }
   claim @tags.size <= @full_margin + Int(@has_input)
 
   // The frames wait in order, and they all came in after the one that aired last.
@@ -374,8 +375,11 @@ pub fn Delay.mute(edit self, stretch: Stretch) -> Caught fails NotReceived {
 fn Delay.choose_repeat(edit self) -> Bool {
   // A repeat only wins time back if a frame comes in meanwhile, so a program that has ended drains
   // without any.
-  is_short = @has_input and @tags.size <= @full_margin
-  if not is_short or not @can_repeat { return false }
+  if not @has_input or not @can_repeat { return false }
+
+  // A repeat makes every waiting frame a tick later. The ones from before a cut may be as late as
+  // the delay allows already, even though few are waiting.
+  if @tags.size > 0 and @now - @number_at(0) >= @full_margin { return false }
   @pacer.offer(@now, @aired_tag.activity(), @tags.size, index => @tags.at(index).activity())
 }
 

@@ -211,7 +211,7 @@ const anything_is_calm = 100_000
 test "after a dump, spaced repeats restore the delay, and then stop" {
   var delay = running_delay(anything_is_calm)
   _ = delay.dump(delay.last(300ms))
-  expect delay.play(14) == "2r 3 4 4r 8 9 9r 10 11 12 13 14 15 16"
+  expect delay.play(14) == "3 4 4r 8 9 9r 10 11 11r 12 13 14 15 16"
   expect delay.protection() == 500ms
 }
 
@@ -223,19 +223,25 @@ test "a frame is repeated only once, even with no spacing" {
   expect delay.play(7) == "0r 4 4r 5 5r 6 7"
 }
 
+test "the frame before a cut can be repeated" {
+  var delay = running_delay(anything_is_calm)
+  _ = delay.dump(Stretch { from: 3, to: 4 })
+  expect delay.play(3) == "2r 4 5"
+}
+
 test "a frame that a late command named isn't repeated" {
   var delay = running_delay(anything_is_calm)
-  _ = delay.dump(delay.last(100ms))
+  _ = delay.dump(Stretch { from: 3, to: 4 })
   stretch = Stretch { from: 2, to: 3 }
   expect (if each(true, false) { delay.dump(stretch) } else { delay.mute(stretch) }) == :late(0)
-  expect delay.play(3) == "3 3r 4"
+  expect delay.play(3) == "4 4r 5"
 }
 
 test "a muted frame counts as quiet, and its repeat is silent too" {
   var delay = running_delay(calm: 256)  // That's how much a marked frame moves.
-  _ = delay.dump(delay.last(100ms))
+  _ = delay.dump(Stretch { from: 3, to: 4 })
   _ = delay.mute(Stretch { from: 5, to: 6 })
-  expect delay.play(6) == "3 4 5m 5rm 6 8"
+  expect delay.play(6) == "4 5m 5rm 6 7 8"
 }
 
 test "a program that has ended drains without repeats" {
@@ -247,7 +253,7 @@ test "a program that has ended drains without repeats" {
 test "repeats also make up for frames that never came" {
   var delay = running_delay(anything_is_calm)
   expect delay.play(1, has_input: false) == "3"
-  expect delay.play(7) == "3r 4 5 6 7 9 10" and delay.protection() == 500ms
+  expect delay.play(7) == "4 5 6 7 7r 9 10" and delay.protection() == 500ms
 }
 
 test "a repeat waits for a frame that's both still and quiet" {
@@ -269,4 +275,30 @@ test "a repeat waits for a frame that's both still and quiet" {
   }
 
   expect repeated == [27]
+}
+
+// Returns a delay of seven seconds at 25 frames a second, whose margin is full.
+fn studio_delay() -> Delay {
+  settings = Settings { rate: Rate { frames: 25 }, delay: 7s, spacing: 200ms }
+  var delay = Delay.new(settings, marked(holding_mark))
+  for _ in 0..250 { delay.tick_still() }
+  delay
+}
+
+fn Delay.tick_still(edit self) {
+  var frame = marked(0)
+  _ = @receive(edit frame)
+  @tick()
+}
+
+test "repeats wait for the cut to air, so that no frame is later than the delay" {
+  var delay = studio_delay(), repeated = List<Int>()
+  expect delay.dump(delay.last(3s)) == :in_time(75)
+  for now in 250..1000 {
+    delay.tick_still()
+    if delay.output().source is :fresh(number) { expect now - number <= 7 * 25 }
+    if delay.output().source is :repeat(number) { repeated.push(number) }
+  }
+
+  expect repeated[0] == 174 and repeated.size == 75 and delay.protection() == 7s
 }

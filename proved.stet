@@ -81,6 +81,28 @@ fn airs_out_of_order(settings: Settings, take holding: Frame, calls: [Call]) -> 
   false
 }
 
+// No frame first airs later than the delay in the settings, and the first of all waits that long.
+fn airs_off_time(settings: Settings, take holding: Frame, calls: [Call]) -> Bool {
+  claim not result
+
+  limit = settings.rate.ticks_covering(settings.delay)
+  var delay = Delay.new(settings, holding), ticks = 0, is_first = true
+  for call in calls {
+    invariant ticks == delay.now and limit == delay.full_margin
+    invariant is_first == (delay.aired_tag.number < 0)
+
+    source = delay.make_call(call) else continue
+    if source is :fresh(number) {
+      if ticks - number > limit or (is_first and ticks - number < limit) { return true }
+      is_first = false
+    }
+
+    ticks += 1
+  }
+
+  false
+}
+
 // A repeat comes on the tick after its frame first aired, so no frame is repeated twice.
 fn repeats_out_of_turn(settings: Settings, take holding: Frame, calls: [Call]) -> Bool {
   claim not result

@@ -26,7 +26,7 @@ fn main() {
 
   Console.print("H holding   # talk   . pause   m muted   R repeat\n")
   Console.print("      on air                     protection")
-  for second in 0..30 {
+  for second in 0..33 {
     if second == 4 { report("mutes", delay.mute(delay.last(600ms))) }
     if second == 8 { report("dumps", delay.dump(delay.last(1.5s))) }
 

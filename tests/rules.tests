@@ -66,6 +66,7 @@ fn Model.check_tick(edit self, output: Output) {
     :fresh(number) => {
       shot = @waiting.remove(0)
       expect number == shot.number and shot.is_shown_by(output)
+      expect @now - number <= @setup.delay
       if @aired.is_empty() { expect @now - number == @setup.delay }
       @aired.push(shot)
     }
@@ -182,6 +183,13 @@ fn Session.take_step(edit self, step: Step) {
 fn Session.recover(edit self, level: fn(Int) -> u8) {
   Setup { delay, spacing, patience, .. } = @model.setup
   @tick()
+
+  // The bound runs from when the frames before the latest cut or dropout have aired.
+  while @model.waiting.first() is some(next) and @model.now - next.number > @model.waiting.size {
+    @receive(level(0))
+    @tick()
+  }
+
   missing = delay - @model.waiting.size
   for tick in 0..missing * (spacing + 2 * patience + 2) {
     @receive(level(tick))
