@@ -5,6 +5,7 @@
 - **What if there's never a still, quiet moment?** The margin is rebuilt anyway, but slowly, from the calmest frames that can be found. A setting, `patience`, says how long to look.
 - **When is the holding picture "necessary"?** While the delay first fills, and whenever there's no frame to air. After a dump of everything, the program goes out live with no protection, and doesn't hide behind the holding picture.
 - **May the program run later than `delay` while its margin is rebuilt?** No, by rule 6. The frames from before a cut are that late already, so repeats wait until they've aired. The price is that protection starts to come back up to one `delay` later than it could.
+- **Are "the last few seconds" those of the clock or of the program?** Whichever reaches further back, so that rule 5 holds after a dropout or an earlier dump. So two dumps of the last 3 s, one straight after the other, cut 6 s.
 
 ## Rules that must always hold
 1. Nothing that I dump ever airs, and no sound that I mute is heard.

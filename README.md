@@ -38,7 +38,7 @@ The package has no clock of its own. On each of your ticks, `receive` the frame 
 | `tick()` | Chooses what goes out: the next frame, a repeat or the holding frame. |
 | `output()` | Lends that picture and sound, and gives their `source` and the `protection`. |
 | `protection()` | Returns how much of the program is waiting, and so can still be dumped. |
-| `last(span)` | Returns the stretch that came in during the last `span`. For any other, write `Stretch { from, to }` with frame numbers. |
+| `last(span)` | Returns the last `span` of the program: all that came in during that time, and if a dropout or a dump has left it short, enough older waiting frames to make it up. For any other, write `Stretch { from, to }` with frame numbers. |
 | `dump(stretch)`, `mute(stretch)` | Skips the stretch's waiting frames, or erases their sound. The result is `:in_time(frames)`, or `:late(frames)` if the output had already reached the stretch. If the stretch runs into the future, they fail and change nothing. |
 
 | Setting | What it means |
@@ -55,7 +55,8 @@ These hold for any frames and any order of calls. proved.stet has the laws about
 - Frames air in order, and a frame only leaves the queue by airing or by being dumped. It airs with the picture and the sound that it came in with, unless it was muted.
 - Each tick's output is the next frame, the latest frame again or the holding frame. The holding frame airs only if nothing is waiting, or the first frame hasn't had its delay.
 - Repeats never come closer together than the spacing. A frame is repeated at most once, on the tick after it first airs.
-- A dump of all the protection that's reported is in time.
+- The protection that's reported is all that's waiting. `dump(last(protection()))` is in time, catches that much and leaves nothing, for any delay of under 36,000 years.
+- A dump or a mute reports just how many of its stretch's frames were waiting.
 - No frame waits longer than `delay`, rounded up to whole ticks, and the first to air waits just that long.
 - Going by the scores that it's given, the search for a repeat never picks a frame if it could wait for a calmer one within the spacing. It picks a busy frame only once its patience has run out.
 - `receive`, `tick`, `output`, `dump` and `mute` never allocate, so they make no new picture.
@@ -63,7 +64,6 @@ These hold for any frames and any order of calls. proved.stet has the laws about
 
 ## What's only tested
 - That the whole delay comes back within the time given above, and that every waiting frame airs once the source stops. tests/rules.tests checks these, and the rules above, on generated sessions against a plain model.
-- That the protection that's reported is all that's waiting, and not less.
 - The scores for movement and loudness, and that the search is given the right ones. A picture of over 256 KiB is sampled, so a small movement can be missed.
 - That a dumped frame's buffers are wiped before they come back as a spare.
 

@@ -147,6 +147,7 @@ pub type Delay {
 // Makes a delay, with all the memory that it will need. Every picture has to be the same size as
 // the holding one.
 pub fn Delay.new(settings: Settings, take holding: Frame) -> Delay {
+  claim result.rate == settings.rate
   claim result.full_margin == settings.rate.ticks_covering(settings.delay)
   claim result.tags.size == 0 and identical(result.holding, old holding)
   claim result.pacer.spacing == settings.rate.ticks_covering(settings.spacing)
@@ -273,16 +274,24 @@ pub fn Delay.output(self) -> Output {
 // Returns how much of the program is waiting to air.
 pub fn Delay.protection(self) -> Span { @rate.span_of(@tags.size) }
 
-// Returns the stretch that came in during the last `span`.
+// Returns the last `span` of the program. That's all that came in during that time, and if a
+// dropout or a dump has left it short, as many of the waiting frames before it as make it up.
 pub fn Delay.last(self, span: Span) -> Stretch {
-  claim result.to == @next_number()
-  claim result.from == max(0, result.to - @rate.ticks_covering(span))
+  spec length = @rate.ticks_covering(span)
+  spec by_clock = max(0, @next_number() - length)
+
+  claim result.to == @next_number() and result.from <= by_clock
+  claim result.from == by_clock or any i in 0..@tags.size { result.from == @number_at(i) }
+  claim every i in 0..@tags.size { result.has(@number_at(i)) == (i >= @tags.size - length) }
 
   // No stretch that's within the protection has started to air.
-  claim if @rate.ticks_covering(span) <= @tags.size { @aired_tag.number < result.from }
+  claim if length <= @tags.size { @aired_tag.number < result.from }
 
+  ticks = @rate.ticks_covering(span)
   to = @next_number()
-  Stretch { from: max(0, to - @rate.ticks_covering(span)), to }
+  waiting = min(ticks, @tags.size)
+  oldest = if waiting == 0 { to } else { @number_at(@tags.size - waiting) }
+  Stretch { from: min(oldest, max(0, to - ticks)), to }
 }
 
 // Throws away the waiting frames of a stretch. The program skips straight over them, and the delay
@@ -444,7 +453,12 @@ spec fn Output.shows(self, frame: Frame) -> Bool {
 
 // Frames air in order, so none of a stretch has aired if the latest to air came before it.
 spec fn Caught.is_right(self, delay: Delay, stretch: Stretch) -> Bool {
-  (self is :in_time(_)) == (stretch.from == stretch.to or delay.aired_tag.number < stretch.from)
+  waiting = delay.count_before(stretch.to) - delay.count_before(stretch.from)
+  is_in_time = stretch.from == stretch.to or delay.aired_tag.number < stretch.from
+  match self {
+    :in_time(count) => is_in_time and count == waiting
+    :late(count) => not is_in_time and count == waiting
+  }
 }
 
 // Whether the frame that waits at `index` is, unchanged, the one that waited at `was_at` before.

@@ -302,3 +302,18 @@ test "repeats wait for the cut to air, so that no frame is later than the delay"
 
   expect repeated[0] == 174 and repeated.size == 75 and delay.protection() == 7s
 }
+
+test "after a dropout, a dump of all the protection catches that much" {
+  var delay = studio_delay()
+  for _ in 0..50 { delay.tick() }
+  for _ in 0..25 { delay.tick_still() }
+  expect delay.protection() == 5s
+  expect delay.dump(delay.last(5s)) == :in_time(125) and delay.protection() == 0s
+}
+
+test "a second dump of the last moments reaches back past the first" {
+  var delay = studio_delay()
+  expect delay.dump(delay.last(3s)) == :in_time(75) and delay.protection() == 4s
+  expect delay.dump(delay.last(3s)) == :in_time(75) and delay.protection() == 1s
+  expect delay.dump(delay.last(3s)) == :in_time(25) and delay.protection() == 0s
+}

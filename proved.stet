@@ -142,9 +142,14 @@ fn repeats_too_soon(settings: Settings, take holding: Frame, calls: [Call]) -> B
   false
 }
 
-// A dump of all the protection that's reported is in time.
+// A dump of all the protection that's reported is in time, catches that much and leaves nothing.
 fn protection_holds(edit delay: Delay) -> Bool {
   claim succeeds and result
 
-  delay.dump(delay.last(delay.protection())) is :in_time(_)
+  reported = delay.protection()
+  :in_time(count) = delay.dump(delay.last(reported)) else return false
+
+  // A Duration stops at about 36,000 years, so the longest may be less than what's waiting.
+  if reported.micros() == 1 << 60 { return true }
+  delay.tags.size == 0 and delay.rate.span_of(count) == reported
 }

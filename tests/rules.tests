@@ -40,6 +40,7 @@ type Step =
   | gap
   | dump(back: Few, length: Few)
   | mute(back: Few, length: Few)
+  | dump_last(length: Few)
   | dump_protection
 
 data Shot { number: Int, picture: List<u8>, sound: List<i16> }
@@ -153,6 +154,14 @@ fn Session.stretch(self, back: Int, length: Int) -> Stretch {
   Stretch { from: max(0, to - length), to }
 }
 
+// Reaches back until it has `length` waiting frames, or all that there are.
+fn Session.last(self, length: Int) -> Stretch {
+  wanted = min(length, @model.waiting.size)
+  var reach = length
+  while @model.waiting.count(shot => @stretch(0, reach).has(shot.number)) < wanted { reach += 1 }
+  @stretch(0, reach)
+}
+
 fn Session.take_step(edit self, step: Step) {
   match step {
     :frames(count, level) => for _ in 0..count {
@@ -168,10 +177,16 @@ fn Session.take_step(edit self, step: Step) {
       stretch = @stretch(back, length)
       @model.check_command(stretch, @delay.mute(stretch), is_dump: false)
     }
+    :dump_last(length) => {
+      stretch = @delay.last(@model.setup.span_for(length))
+      expect stretch == @last(length)
+      @model.check_command(stretch, @delay.dump(stretch), is_dump: true)
+    }
     :dump_protection => {
       stretch = @delay.last(@delay.protection())
+      expect stretch == @last(@model.waiting.size)
       caught = @delay.dump(stretch)
-      expect caught is :in_time(_) and stretch == @stretch(0, @model.waiting.size)
+      expect caught == :in_time(@model.waiting.size)
       @model.check_command(stretch, caught, is_dump: true)
     }
   }
