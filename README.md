@@ -52,7 +52,7 @@ The package has no clock of its own. On each of your ticks, `receive` the frame 
 ## What's proved
 These hold for any frames and any order of calls. proved.stet has the laws about whole sessions.
 - After a dump, `output` never gives a frame of that stretch, and after a mute, whatever it gives of that stretch is silent. That covers repeats, and a command that lands between `tick` and `output`.
-- Frames air in order, and a frame only leaves the queue by airing or by being dumped. It airs with the picture and the sound that it came in with, unless it was muted.
+- Every frame that's received and isn't dumped airs, in order, by the time that the delay has passed. It airs with the picture and the sound that it came in with, unless it was muted.
 - Each tick's output is the next frame, the latest frame again or the holding frame. The holding frame airs only if nothing is waiting, or the first frame hasn't had its delay.
 - Repeats never come closer together than the spacing. A frame is repeated at most once, on the tick after it first airs.
 - The protection that's reported is all that's waiting. `dump(last(protection()))` is in time, catches that much and leaves nothing, for any delay of under 36,000 years.
@@ -63,7 +63,7 @@ These hold for any frames and any order of calls. proved.stet has the laws about
 - No index or sum can fail. It can still panic if the delay is too long to fit in memory or in a Duration, or after 2^56 ticks.
 
 ## What's only tested
-- That the whole delay comes back within the time given above, and that every waiting frame airs once the source stops. tests/rules.tests checks these, and the rules above, on generated sessions against a plain model.
+- That the whole delay comes back within the time given above. tests/rules.tests checks this, and the rules above, on generated sessions against a plain model.
 - The scores for movement and loudness, and that the search is given the right ones. A picture of over 256 KiB is sampled, so a small movement can be missed.
 - That a dumped frame's buffers are wiped before they come back as a spare.
 

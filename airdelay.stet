@@ -266,6 +266,7 @@ pub fn Delay.tick(edit self) {
 pub fn Delay.output(self) -> Output {
   claim never allocates
   claim result.source == @source and result.protection == @protection()
+  claim if @source is :holding { result.shows(@holding) }
 
   frame = if @source is :holding { @holding } else { @aired }
   Output { source: @source, picture: frame.picture, sound: frame.sound, protection: @protection() }

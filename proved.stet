@@ -62,6 +62,59 @@ fn sounds_after_mute(edit delay: Delay, stretch: Stretch, calls: [Call]) -> Bool
   delay.output().is_from(stretch) and delay.output().sound.any(sample => sample != 0)
 }
 
+// Whether a command for this stretch would be accepted, and would apply to this frame.
+fn Delay.reaches(self, stretch: Stretch, number: Int) -> Bool {
+  stretch.to <= @next_number() and stretch.has(number)
+}
+
+// A frame that isn't dumped has aired by the time that the delay has passed.
+fn fails_to_air(edit delay: Delay, edit frame: Frame, calls: [Call]) -> Bool fails Rejected {
+  claim if succeeds { not result }
+
+  number = delay.receive(edit frame)
+  var ticks = 0, has_aired = false
+  for call in calls {
+    invariant ticks == delay.now - number
+    invariant has_aired or any i in 0..delay.tags.size { delay.number_at(i) == number }
+
+    if call is :dump(stretch) and delay.reaches(stretch, number) { return false }
+    source = delay.make_call(call) else continue
+    if source == :fresh(number) { has_aired = true }
+    ticks += 1
+  }
+
+  ticks > delay.full_margin and not has_aired
+}
+
+// Whenever the output gives a frame, it has the picture and the sound that it came in with. If it
+// was muted, it has as much silence instead.
+fn airs_altered(edit delay: Delay, original: Frame, calls: [Call]) -> Bool fails Rejected {
+  claim if succeeds { not result }
+
+  var frame = Frame { picture: original.picture, sound: original.sound }, is_muted = false
+  number = delay.receive(edit frame)
+  for call in calls {
+    invariant number < delay.next_number()
+    invariant every i in 0..delay.tags.size {
+      if delay.number_at(i) == number { delay.frames.at(i).came_from(original, is_muted) }
+    }
+
+    invariant if delay.aired_tag.number == number { delay.aired.came_from(original, is_muted) }
+
+    if call is :mute(stretch) and delay.reaches(stretch, number) { is_muted = true }
+    _ = delay.make_call(call)
+  }
+
+  output = delay.output()
+  if output.source != :fresh(number) and output.source != :repeat(number) { return false }
+  sound = if is_muted { List.filled(original.sound.size, i16(0)) } else { original.sound }
+  output.picture != original.picture or output.sound != sound
+}
+
+spec fn Frame.came_from(self, original: Frame, is_muted: Bool) -> Bool {
+  if is_muted { @is_muted(original) } else { identical(self, original) }
+}
+
 // Frames air in order, and a repeat is always of the latest.
 fn airs_out_of_order(settings: Settings, take holding: Frame, calls: [Call]) -> Bool {
   claim not result
