@@ -151,6 +151,8 @@ pub fn Delay.new(settings: Settings, take holding: Frame) -> Delay {
   claim result.full_margin == settings.rate.ticks_covering(settings.delay)
   claim result.tags.size == 0 and identical(result.holding, old holding)
   claim result.pacer.spacing == settings.rate.ticks_covering(settings.spacing)
+  claim result.pacer.patience == settings.rate.ticks_covering(settings.patience)
+  claim result.pacer.calm == settings.calm
 
   full_margin = Size.of(settings.rate.ticks_covering(settings.delay))
     else panic("the delay is too long to fit in memory")
@@ -192,6 +194,14 @@ pub fn Delay.receive(edit self, edit frame: Frame) -> Int fails Rejected {
   }
 
   claim every i in 0..old @tags.size { @holds_same(i, old self, i) }
+
+  // It's scored by its own sound, and by how far it is from the program's picture before it.
+  claim if succeeds {
+    newest = old @tags.size
+    previous = if newest == 0 { @aired } else { @frames.at(newest - 1) }
+    @tags.at(newest).movement == activity.movement(previous.picture, old frame.picture)
+      and @tags.at(newest).loudness == activity.loudness(old frame.sound)
+  }
 
   if @has_input { fail :second_in_one_tick }
   if frame.picture.size != @holding.picture.size { fail :wrong_picture_size }
@@ -249,6 +259,10 @@ pub fn Delay.tick(edit self) {
   } else {
     @pacer.last_repeat == old @pacer.last_repeat
   }
+
+  // The search for a repeat goes by the frames' own scores.
+  claim if @source is :fresh(_) { identical(@aired_tag, (old self).tags.at(0)) }
+  claim if @source is :repeat(_) { (old self).is_worth_repeating() }
 
   @source = if @choose_repeat() { :repeat(@aired_tag.number) } else { @next_source() }
   if @source is :fresh(_) {
@@ -424,7 +438,8 @@ fn Delay.caught(self, stretch: Stretch, count: Size) -> Caught {
   if is_late { :late(count) } else { :in_time(count) }
 }
 
-// Returns the picture that the next frame to come in will follow on air.
+// Returns the program's picture that the next frame to come in will follow. It's never the holding
+// picture, which says nothing about whether the program is still.
 fn Delay.newest_picture(self) -> [u8] {
   if @frames.size == 0 { @aired.picture } else { @frames.at(@frames.size - 1).picture }
 }
@@ -462,6 +477,17 @@ spec fn Caught.is_right(self, delay: Delay, stretch: Stretch) -> Bool {
   }
 }
 
+// Whether the frame that aired last is as calm as any that the search could wait for. If it's busy,
+// the search's patience has to have run out too.
+spec fn Delay.is_worth_repeating(self) -> Bool {
+  score = @aired_tag.movement + @aired_tag.loudness
+  is_calm = score <= @pacer.calm
+  in_sight = min(@tags.size, @pacer.chances_left())
+  rivals = if is_calm { min(in_sight, @pacer.spacing) } else { in_sight }
+  (is_calm or @pacer.chances_left() <= @pacer.patience)
+    and every i in 0..rivals { score <= @tags.at(i).movement + @tags.at(i).loudness }
+}
+
 // Whether the frame that waits at `index` is, unchanged, the one that waited at `was_at` before.
 spec fn Delay.holds_same(self, index: Int, before: Delay, was_at: Int) -> Bool {
   0 <= index < @tags.size
@@ -474,6 +500,6 @@ spec fn Delay.holds_same(self, index: Int, before: Delay, was_at: Int) -> Bool {
 spec fn Delay.holds_muted(self, index: Int, before: Delay) -> Bool {
   0 <= index < @tags.size
     and index < before.tags.size
-    and @number_at(index) == before.number_at(index)
+    and identical(@tags.at(index), Tag { ..before.tags.at(index), loudness: 0 })
     and @frames.at(index).is_muted(before.frames.at(index))
 }

@@ -277,6 +277,19 @@ test "a repeat waits for a frame that's both still and quiet" {
   expect repeated == [27]
 }
 
+test "with nothing waiting, movement is measured from the frame that aired last" {
+  shade = each(u8(2), 0, 7, holding_mark)  // Frame 2 has aired, and 7 is the newest that's dumped.
+  var delay = running_delay(), frame = Frame { picture: [shade, shade], sound: [0] }
+  _ = delay.dump(delay.last(delay.protection()))
+  if each(false, true) { expect delay.play(1, has_input: false) == "H" }
+
+  number = delay.receive(edit frame)
+  delay.tick()
+  delay.feed()
+  delay.tick()
+  expect delay.output().source == if shade == 2 { :repeat(number) } else { :fresh(number + 1) }
+}
+
 // Returns a delay of seven seconds at 25 frames a second, whose margin is full.
 fn studio_delay() -> Delay {
   settings = Settings { rate: Rate { frames: 25 }, delay: 7s, spacing: 200ms }

@@ -9,8 +9,8 @@ type Ticks = Int where 0 <= it <= 1 << 60
 
 pub type Pacer {
   pub readonly spacing: Ticks,
-  patience: Ticks,
-  calm: Int,                               // The most activity that counts as still and quiet.
+  pub readonly patience: Ticks,
+  pub readonly calm: Int,                  // The most activity that counts as still and quiet.
   pub readonly last_repeat: Size? = none,  // The tick that it went out on.
 
   // How many frames this search has passed over, and the lowest activity among them.
@@ -20,6 +20,7 @@ pub type Pacer {
 
 pub fn Pacer.new(spacing: Ticks, patience: Ticks, calm: Int) -> Pacer {
   claim result.spacing == spacing and result.patience == patience and result.calm == calm
+  claim result.chances_left() == 2 * patience
 
   Pacer { spacing, patience, calm }
 }
@@ -45,9 +46,15 @@ pub fn Pacer.offer(
     old @passed >= @patience and every i in 0..in_sight { activity <= upcoming(i) }
   }
 
-  // Every search ends in a repeat.
+  // A calm frame is taken, unless there's a calmer one within the spacing.
+  spec is_calmest = every i in 0..min(waiting, old @spacing) { activity <= upcoming(i) }
+
+  claim if (old self).is_rested(now) and activity <= @calm and is_calmest { result }
+
+  // Every search starts with all of its patience, and ends in a repeat.
+  claim if result { @chances_left() == 2 * @patience }
   claim if (old self).is_rested(now) and not result {
-    0 <= @chances_left() < (old self).chances_left()
+    0 <= @chances_left() and @chances_left() == (old self).chances_left() - 1
   }
 
   if not @is_rested(now) { return false }
@@ -71,7 +78,7 @@ pub fn Pacer.is_rested(self, now: Size) -> Bool {
 }
 
 // Returns how many more frames this search may pass over.
-fn Pacer.chances_left(self) -> Int { 2 * @patience - @passed }
+pub fn Pacer.chances_left(self) -> Int { 2 * @patience - @passed }
 
 fn Pacer.is_best_chance(self, activity: Int, waiting: Size, upcoming: pure fn(Int) -> Int) -> Bool {
   in_sight = min(waiting, @chances_left())

@@ -42,3 +42,7 @@ test "a search ends at twice its patience, however the program goes" {
   expect repeats(falling, spacing: 2, patience: 2, sight: 9) == [4]
   expect repeats(rising, spacing: 2, patience: 2, sight: 0) == [4]
 }
+
+test "a new search forgets the frames that the one before it passed" {
+  expect repeats([20, 5, 70, 80, 70, 90, 90], spacing: 2, patience: 2, sight: 0) == [1, 4]
+}
