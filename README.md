@@ -58,12 +58,12 @@ These hold for any frames and any order of calls. proved.stet has the laws about
 - The protection that's reported is all that's waiting. `dump(last(protection()))` is in time, catches that much and leaves nothing, for any delay of under 36,000 years.
 - A dump or a mute reports just how many of its stretch's frames were waiting.
 - No frame waits longer than `delay`, rounded up to whole ticks, and the first to air waits just that long.
+- Once a cut has aired, the whole margin comes back within the time given for `patience`, however busy the program is.
 - Each frame is scored from its own sound and the program's picture before it. Going by those scores, the search for a repeat never picks a frame if it could wait for a calmer one within the spacing. It picks a busy frame only once its patience has run out.
 - `receive`, `tick`, `output`, `dump` and `mute` never allocate, so they make no new picture.
 - No index or sum can fail. It can still panic if the delay is too long to fit in memory or in a Duration, or after 2^56 ticks.
 
 ## What's only tested
-- That the whole delay comes back within the time given above. tests/rules.tests checks this, and the rules above, on generated sessions against a plain model.
 - The arithmetic of the scores for movement and loudness. A picture of over 256 KiB is sampled, so a small movement can be missed.
 - That a dumped frame's buffers are wiped before they come back as a spare.
 

@@ -127,10 +127,16 @@ pub type Delay {
   // The output is labeled with the number of the frame that it shows.
   claim if @source is :fresh(number) | :repeat(number) { number == @aired_tag.number }
   claim if @can_repeat { @source is :fresh(_) }
+  claim if @pacer.last_repeat is some(tick) { tick < @next_number() }
 
   // What was set up stays as it was.
   claim every pub method {
-    @rate == old @rate and @full_margin == old @full_margin and identical(@holding, old @holding)
+    @rate == old @rate
+      and @full_margin == old @full_margin
+      and @pacer.spacing == old @pacer.spacing
+      and @pacer.patience == old @pacer.patience
+      and @pacer.calm == old @pacer.calm
+      and identical(@holding, old @holding)
   }
 
   // Only a tick moves the program on, and only a mute changes the frame that's on air.

@@ -206,3 +206,49 @@ fn protection_holds(edit delay: Delay) -> Bool {
   if reported.micros() == 1 << 60 { return true }
   delay.tags.size == 0 and delay.rate.span_of(count) == reported
 }
+
+// Once the latest cut has aired, each missing frame is won back within `spacing`, twice `patience`
+// and two ticks, however busy the program is.
+fn margin_comes_back(edit delay: Delay, program: [Frame]) -> Bool fails Rejected {
+  require delay.is_unbroken()
+
+  claim if succeeds { result }
+
+  start = delay.tags.size
+  ticks_each = delay.pacer.spacing + 2 * delay.pacer.patience + 2
+  for ticks, shot in program {
+    invariant delay.is_unbroken()
+    invariant ticks_each == delay.pacer.spacing + 2 * delay.pacer.patience + 2
+    invariant delay.tags.size == delay.full_margin
+      or ticks + delay.longest_wait() < (delay.tags.size - start + 1) * ticks_each
+
+    delay.pass_through(shot)
+  }
+
+  delay.tags.size >= min(delay.full_margin, start + program.size / ticks_each)
+}
+
+// Runs one tick with a frame, which either wins a frame back or gets closer to it.
+fn Delay.pass_through(edit self, shot: Frame) fails Rejected {
+  require @is_unbroken()
+
+  claim if succeeds { @is_unbroken() and @tags.size >= old @tags.size }
+  claim if succeeds and @tags.size == old @tags.size and @tags.size < @full_margin {
+    @longest_wait() < (old self).longest_wait()
+  }
+
+  var frame = Frame { picture: shot.picture, sound: shot.sound }
+  _ = @receive(edit frame)
+  @tick()
+}
+
+// Whether a tick has just ended, and every frame since the oldest that's waiting is there too.
+fn Delay.is_unbroken(self) -> Bool {
+  not @has_input and (@tags.size == 0 or @number_at(0) + @tags.size == @now)
+}
+
+// The most ticks that can go by before the next repeat.
+spec fn Delay.longest_wait(self) -> Int {
+  rest = if @pacer.last_repeat is some(last) { last + @pacer.spacing - @now } else { 0 }
+  max(rest, Int(not @can_repeat)) + @pacer.chances_left()
+}
