@@ -60,14 +60,12 @@ These hold for any frames and any order of calls. proved.stet has the laws about
 - No frame waits longer than `delay`, rounded up to whole ticks, and the first to air waits just that long.
 - Once a cut has aired, the whole margin comes back within the time given for `patience`, however busy the program is.
 - Each frame is scored from its own sound and the program's picture before it. Going by those scores, the search for a repeat never picks a frame if it could wait for a calmer one within the spacing. It picks a busy frame only once its patience has run out.
-- `receive`, `tick`, `output`, `dump` and `mute` never allocate, so they make no new picture.
+- `receive`, `tick`, `output`, `dump` and `mute` copy no picture. They never allocate, and their work has a limit that doesn't depend on a picture's size, apart from the wiping of one dumped spare. That would still allow a copy of a fixed number of bytes.
 - No index or sum can fail. It can still panic if the delay is too long to fit in memory or in a Duration, or after 2^56 ticks.
 
 ## What's only tested
 - The arithmetic of the scores for movement and loudness. A picture of over 256 KiB is sampled, so a small movement can be missed.
-- That a dumped frame's buffers are wiped before they come back as a spare.
-
-That pictures are swapped, and not copied into buffers that already exist, rests on the types: a Frame can't be copied, and nor can a ring's items.
+- That a spare is blank or has aired. One that's marked as dumped is proved to be wiped, but that the mark stays with its buffers is only tested.
 
 ## Speed
 bench/main.stet times three minutes at 59.94 frames a second, with 16 channels of sound and a delay of seven seconds. On one x86-64 core, a tick's calls typically take 60 µs for HD and 80 µs for UHD. The slowest tick took 0.7 ms for HD and 2 ms for UHD, and muting all seven seconds takes 1 ms.

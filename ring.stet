@@ -22,12 +22,15 @@ pub fn Ring.at(self, index: Int) -> edit T {
   @slots[@slot_of(index)]
 }
 
+// The spare that the next push will hand back.
+pub spec fn Ring.next_spare(self) -> T { @slots[@slot_of(@size)] }
+
 // Adds an item as the newest, and leaves a spare in its place.
 pub fn Ring.push(edit self, edit item: T) {
   require @size < @capacity()
 
   claim @size == old @size + 1 and @capacity() == old @capacity()
-  claim identical(@at(old @size), old item)
+  claim identical(@at(old @size), old item) and identical(item, (old self).next_spare())
   claim every i in 0..old @size { identical(@at(i), (old self).at(i)) }
 
   slot = @slot_of(@size)

@@ -58,6 +58,8 @@ type Model {
   source: Source = :holding,
   waiting: List<Shot> = [],
   aired: List<Shot> = [],
+  spent: List<Shot> = [],  // Frames that have left the air, and haven't come back as spares.
+  dumped: Set<Int> = Set(),
   missed: Set<Int> = Set(),  // The frames that had already aired when a command named them.
   repeats: List<Int> = [],   // The ticks that they went out on.
 }
@@ -69,6 +71,7 @@ fn Model.check_tick(edit self, output: Output) {
       expect number == shot.number and shot.is_shown_by(output)
       expect @now - number <= @setup.delay
       if @aired.is_empty() { expect @now - number == @setup.delay }
+      if @aired.last() is some(last) and not @dumped.has(last.number) { @spent.push(last) }
       @aired.push(shot)
     }
     :repeat(number) => {
@@ -99,12 +102,13 @@ fn Model.check_command(edit self, stretch: Stretch, caught: Caught, is_dump: Boo
   expect caught == if is_late { :late(count) } else { :in_time(count) }
 
   @missed.extend(@aired.map(shot => shot.number).filter(number => numbers.has(number)))
-  if is_dump { @waiting.retain(shot => not numbers.has(shot.number)) }
+  if is_dump { @dumped.add_all(numbers) }
+  @waiting.retain(shot => not @dumped.has(shot.number))
   for edit shot in @waiting {
     if numbers.has(shot.number) { shot.sound.fill(0) }
   }
 
-  if @source is :fresh(number) | :repeat(number) and numbers.has(number) {
+  if @aired.last() is some(last) and numbers.has(last.number) {
     if is_dump { @source = :holding } else { @aired[@aired.size - 1].sound.fill(0) }
   }
 }
@@ -114,6 +118,13 @@ fn Model.check_output(self, output: Output) {
   shot = if @source is :holding { holding } else { @aired[@aired.size - 1] }
   expect output.source == @source and shot.is_shown_by(output)
   expect output.protection == @setup.time_of(@waiting.size)
+}
+
+// Buffers only go round, so a spare that isn't blank is a spent frame, and it comes back only once.
+fn Model.check_spare(edit self, spare: Frame) {
+  if spare.picture == [0, 0, 0] and spare.sound.all(sample => sample == 0) { return }
+  at = @spent.find_where(shot => shot.picture == spare.picture and shot.sound == spare.sound)
+  @spent.remove(at else panic("the spare isn't blank, or a frame that has aired"))
 }
 
 type Session { delay: Delay, model: Model, spare: Frame }
@@ -142,6 +153,7 @@ fn Session.receive(edit self, level: u8) {
   @model.waiting.push(Shot { number, picture: @spare.picture, sound })
   @model.has_input = true
   expect @delay.receive(edit @spare) == number
+  @model.check_spare(@spare)
 }
 
 fn Session.tick(edit self) {
