@@ -7,6 +7,18 @@ type Call = receive(List<u8>, List<i16>) | tick | dump(Stretch) | mute(Stretch)
 
 // Makes a call, and returns the source of what aired if it was a tick.
 fn Delay.make_call(edit self, call: Call) -> Source? {
+  // The laws below are quicker to prove from these than from the calls' code.
+  claim (result is not none) == (call is :tick) and @now == old @now + Int(call is :tick)
+  claim if result is some(:repeat(number)) { old @can_repeat and old @source == :fresh(number) }
+  claim if @can_repeat { @source == (result else old @source) }
+  claim if @can_repeat and result is none { old @can_repeat }
+  claim every i in 0..old @tags.size {
+    number = (old self).number_at(i)
+    @is_waiting(number)
+      or result == :fresh(number)
+      or (call is :dump(stretch) and (old self).reaches(stretch, number))
+  }
+
   match call {
     :receive(picture, sound) => {
       var frame = Frame { picture, sound }
@@ -21,6 +33,10 @@ fn Delay.make_call(edit self, call: Call) -> Source? {
   }
 
   none
+}
+
+spec fn Delay.is_waiting(self, number: Int) -> Bool {
+  any i in 0..@tags.size { @number_at(i) == number }
 }
 
 fn Output.is_from(self, stretch: Stretch) -> Bool {
@@ -75,7 +91,7 @@ fn fails_to_air(edit delay: Delay, edit frame: Frame, calls: [Call]) -> Bool fai
   var ticks = 0, has_aired = false
   for call in calls {
     invariant ticks == delay.now - number
-    invariant has_aired or any i in 0..delay.tags.size { delay.number_at(i) == number }
+    invariant has_aired or delay.is_waiting(number)
 
     if call is :dump(stretch) and delay.reaches(stretch, number) { return false }
     source = delay.make_call(call) else continue
@@ -162,7 +178,7 @@ fn repeats_out_of_turn(settings: Settings, take holding: Frame, calls: [Call]) -
 
   var delay = Delay.new(settings, holding), previous = Source.holding
   for call in calls {
-    invariant if delay.can_repeat { previous == :fresh(delay.aired_tag.number) }
+    invariant if delay.can_repeat { previous == delay.source }
 
     source = delay.make_call(call) else continue
     if source is :repeat(number) and previous != :fresh(number) { return true }
