@@ -50,22 +50,27 @@ The package has no clock of its own. On each of your ticks, `receive` the frame 
 | `patience` (3s) | How long to wait for a calm frame, before settling for the calmest in as long again. Repeats start when the cut reaches the air. From then on, while frames keep coming and the operator does nothing, each missing frame is won back within `spacing`, twice `patience` and two ticks. |
 
 ## What's proved
-These hold for any frames and any order of calls. proved.stet has the laws about whole sessions.
+These hold for any frames, any frame rate and any order of calls, with each span rounded up to whole ticks. proved.stet has the laws about whole sessions.
 - After a dump, `output` never gives a frame of that stretch, and after a mute, whatever it gives of that stretch is silent. That covers repeats, and a command that lands between `tick` and `output`.
-- Every frame that's received and isn't dumped airs, in order, by the time that the delay has passed. It airs with the picture and the sound that it came in with, unless it was muted.
-- Each tick's output is the next frame, the latest frame again or the holding frame. The holding frame airs only if nothing is waiting, or the first frame hasn't had its delay.
+- Every frame that's received and isn't dumped airs, in order, and no later than `delay` after it came in. The first to air waits just that long.
+- A frame airs with the picture and the sound that it came in with, or as much silence if it was muted.
+- Each tick's output is the next frame, the latest frame again or the holding frame. A tick chooses the holding frame only if nothing is waiting, or the first frame hasn't had its delay.
 - Repeats never come closer together than the spacing. A frame is repeated at most once, on the tick after it first airs.
 - The protection that's reported is all that's waiting. `dump(last(protection()))` is in time, catches that much and leaves nothing, for any delay of under 36,000 years.
-- A dump or a mute reports just how many of its stretch's frames were waiting.
-- No frame waits longer than `delay`, rounded up to whole ticks, and the first to air waits just that long.
-- Once a cut has aired, the whole margin comes back within the time given for `patience`, however busy the program is.
-- Each frame is scored from its own sound and the program's picture before it. Going by those scores, the search for a repeat never picks a frame if it could wait for a calmer one within the spacing. It picks a busy frame only once its patience has run out.
-- `receive`, `tick`, `output`, `dump` and `mute` copy no picture. They never allocate, and their work has a limit that doesn't depend on a picture's size, apart from the wiping of one dumped spare. That would still allow a copy of a fixed number of bytes.
+- `last` reaches just as far back as is said above, and a dump or a mute reports just how many of its stretch's frames were waiting.
+- Once the latest cut or dropout has aired, the whole margin comes back within the time given for `patience`, however busy the program is. That needs a frame on every tick, and no more commands.
+- Each frame is scored from its own sound and the program's picture before it. Going by those scores, the search for a repeat never picks a frame if it could wait for a calmer one that has come in and is within the spacing. It picks a busy frame only once its patience has run out.
+- `receive`, `tick`, `output`, `dump` and `mute` never allocate, and their work has a limit that doesn't depend on a picture's size, apart from the wiping of one dumped spare. That rules out copying pictures in general, but not a copy that stops at some fixed size. It rests on Stet's model of what code costs.
 - No index or sum can fail. It can still panic if the delay is too long to fit in memory or in a Duration, or after 2^56 ticks.
+
+The proofs stop at `output`. Ticking on time is up to you, and no command can take back what you've already sent to air.
 
 ## What's only tested
 - The arithmetic of the scores for movement and loudness. A picture of over 256 KiB is sampled, so a small movement can be missed.
-- That a spare is blank or has aired. One that's marked as dumped is proved to be wiped, but that the mark stays with its buffers is only tested.
+- That a spare is blank or has aired. One that's marked as dumped is proved to be wiped, but that a dump's mark stays with its buffers is only tested.
+- That repeats land in a program's pauses with the default `calm`, and only on the demo's simulated studio.
+
+tests/rules.tests also runs generated sessions against a plain model, at 23.976, 25, 29.97, 59.94 and generated frame rates, and with spans that aren't whole ticks.
 
 ## Speed
 bench/main.stet times three minutes at 59.94 frames a second, with 16 channels of sound and a delay of seven seconds. On one x86-64 core, a tick's calls typically take 60 µs for HD and 80 µs for UHD. The slowest tick took 0.7 ms for HD and 2 ms for UHD, and muting all seven seconds takes 1 ms.

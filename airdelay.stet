@@ -153,11 +153,12 @@ pub type Delay {
 
   claim every pub method except [tick, mute] { identical(@aired, old @aired) }
   claim every pub method except [tick, dump] { @source == old @source }
+  claim every pub method except [tick, receive] { @has_input == old @has_input }
 
 // Makes a delay, with all the memory that it will need. Every picture has to be the same size as
 // the holding one.
 pub fn Delay.new(settings: Settings, take holding: Frame) -> Delay {
-  claim result.rate == settings.rate
+  claim result.rate == settings.rate and result.next_number() == 0
   claim result.full_margin == settings.rate.ticks_covering(settings.delay)
   claim result.tags.size == 0 and identical(result.holding, old holding)
   claim result.pacer.spacing == settings.rate.ticks_covering(settings.spacing)

@@ -57,6 +57,9 @@ pub fn Pacer.offer(
     0 <= @chances_left() and @chances_left() == (old self).chances_left() - 1
   }
 
+  // No patience is spent until the spacing has passed.
+  claim if not (old self).is_rested(now) { not result and identical(self, old self) }
+
   if not @is_rested(now) { return false }
 
   is_chosen = @is_best_chance(activity, waiting, upcoming)
