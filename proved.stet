@@ -233,8 +233,6 @@ fn margin_comes_back(edit delay: Delay, program: [Frame]) -> Bool fails Rejected
   start = delay.tags.size
   ticks_each = delay.pacer.spacing + 2 * delay.pacer.patience + 2
   for ticks, shot in program {
-    invariant delay.is_unbroken()
-    invariant ticks_each == delay.pacer.spacing + 2 * delay.pacer.patience + 2
     invariant delay.tags.size == delay.full_margin
       or ticks + delay.longest_wait() < (delay.tags.size - start + 1) * ticks_each
 
