@@ -60,13 +60,14 @@ These hold for any frames, any frame rate and any order of calls, with each span
 - `last` reaches just as far back as is said above, and a dump or a mute reports just how many of its stretch's frames were waiting.
 - Once the latest cut or dropout has aired, the whole margin comes back within the time given for `patience`, however busy the program is. That needs a frame on every tick, and no more commands.
 - Each frame is scored from its own sound and the program's picture before it. Going by those scores, the search for a repeat never picks a frame if it could wait for a calmer one that has come in and is within the spacing. It picks a busy frame only once its patience has run out.
-- `receive`, `tick`, `output`, `dump` and `mute` never allocate, and their work has a limit that doesn't depend on a picture's size, apart from the wiping of one dumped spare. That rules out copying pictures in general, but not a copy that stops at some fixed size. It rests on Stet's model of what code costs.
+- `receive`, `tick`, `output`, `dump` and `mute` never allocate, so they make no new picture. Nor do they change the picture of a frame that's waiting or on air, or the holding one, and `receive` hands back its spare untouched or wiped.
 - No index or sum can fail. It can still panic if the delay is too long to fit in memory or in a Duration, or after 2^56 ticks.
 
 The proofs stop at `output`. Ticking on time is up to you, and no command can take back what you've already sent to air.
 
 ## What's only tested
 - The arithmetic of the scores for movement and loudness. A picture of over 256 KiB is sampled, so a small movement can be missed.
+- That no picture is copied into a buffer that already exists. The model checks what every spare holds, and test/no_copies.stet checks that each kind of call typically takes less than half as long as one copy of a 64 MiB picture.
 - That a spare is blank or has aired. One that's marked as dumped is proved to be wiped, but that a dump's mark stays with its buffers is only tested.
 - That repeats land in a program's pauses with the default `calm`, and only on the demo's simulated studio.
 

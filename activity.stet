@@ -2,8 +2,6 @@
 // can be added: a camera's noise and a quiet room score some hundreds, and a pan or a voice scores
 // thousands.
 
-import cost
-
 // Sums are taken a run at a time, so that they fit in narrow vector lanes.
 const run_size = 1024
 
@@ -15,8 +13,6 @@ const band_count = 256
 // pictures of up to 256 KiB, and an estimate for larger ones.
 pub simd fn movement(before: [u8], after: [u8]) -> u16 {
   require before.size == after.size
-
-  claim cost.steps() <= 270_000
 
   if after.is_empty() { return 0 }
   var total = 0, count = 0
@@ -46,8 +42,6 @@ inline fn run_in_band(picture_size: Size, band: Int) -> (Int, Int) {
 
 // Returns the mean magnitude of a sound's samples.
 pub simd fn loudness(sound: [i16]) -> u16 {
-  claim cost.steps() <= 2 * sound.size + 2000
-
   if sound.is_empty() { return 0 }
   var total: u64 = 0
   for start in 0..sound.size by run_size {

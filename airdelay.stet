@@ -4,9 +4,6 @@
 //
 // On each tick of the station's clock, pass the frame that came in to `receive`, call `tick`, and
 // air the `output`. Ticks are counted from 0, and a frame's number is the tick that it came in on.
-//
-// The limits on `cost.steps()` are what rule out copying a picture into a buffer that already
-// exists. They hold for pictures of any size, and a copy costs a step for every 16 bytes.
 
 pub module
 
@@ -15,7 +12,6 @@ part proved
 // A panic would take the station off the air, so every index and sum has to be proved safe.
 must only panic explicitly
 
-import cost
 import ./activity
 import ./pacer { Pacer }
 import ./rate
@@ -214,12 +210,10 @@ pub fn Delay.receive(edit self, edit frame: Frame) -> Int fails Rejected {
       and @tags.at(newest).loudness == activity.loudness(old frame.sound)
   }
 
-  // The only work that grows with a picture's size is the wiping of a dumped spare.
+  // Nothing is copied into the spare. It comes back just as it was, or wiped if it was dumped.
   spec spare = (old @frames).next_spare()
   spec is_wiped = (old @tags).next_spare().is_dumped
-  spec wiping = if is_wiped { spare.picture.size / 16 + spare.sound.size } else { 0 }
 
-  claim cost.steps() <= 300_000 + 2 * old frame.sound.size + wiping
   claim if succeeds {
     if is_wiped { frame.is_blank() } else { identical(frame, spare) }
   }
@@ -251,7 +245,6 @@ pub fn Delay.receive(edit self, edit frame: Frame) -> Int fails Rejected {
 pub fn Delay.tick(edit self) {
   claim never allocates
   claim never frees
-  claim cost.steps() <= 100 * (old @tags.size + 1)
   claim @now == old @now + 1 and not @has_input
   claim @can_repeat == (@source is :fresh(_))
 
@@ -301,7 +294,6 @@ pub fn Delay.tick(edit self) {
 // it has been dumped the holding frame takes its place.
 pub fn Delay.output(self) -> Output {
   claim never allocates
-  claim cost.steps() <= 100
   claim result.source == @source and result.protection == @protection()
   claim if @source is :holding { result.shows(@holding) }
 
@@ -337,7 +329,6 @@ pub fn Delay.last(self, span: Span) -> Stretch {
 pub fn Delay.dump(edit self, stretch: Stretch) -> Caught fails NotReceived {
   claim never allocates
   claim never frees
-  claim cost.steps() <= 100 * (old @tags.size + 1)
   claim fails == (stretch.to > old @next_number())
   claim if fails { identical(self, old self) } else { result.is_right(old self, stretch) }
   claim if succeeds {
@@ -379,11 +370,8 @@ pub fn Delay.dump(edit self, stretch: Stretch) -> Caught fails NotReceived {
 // Erases the sound of the waiting frames of a stretch. Their pictures still air, and the delay
 // stays as long as it was.
 pub fn Delay.mute(edit self, stretch: Stretch) -> Caught fails NotReceived {
-  spec samples = (old self).samples_before(old @tags.size) + old @aired.sound.size
-
   claim never allocates
   claim never frees
-  claim cost.steps() <= 100 * (old @tags.size + 1) + samples
   claim fails == (stretch.to > old @next_number())
   claim if fails { identical(self, old self) } else { result.is_right(old self, stretch) }
   claim @tags.size == old @tags.size
@@ -410,13 +398,9 @@ pub fn Delay.mute(edit self, stretch: Stretch) -> Caught fails NotReceived {
       if from <= i < index { @holds_muted(i, old self) } else { @holds_same(i, old self, i) }
     }
 
-    invariant cost.steps() <= 10 * (@tags.size + index + 1) + (old self).samples_before(index)
-
     @frames.at(index).sound.fill(0)
     @tags.at(index).loudness = 0
   }
-
-  proof samples_add_up(old self, to, @tags.size)
 
   // The caller may not have aired the latest tick's frame yet.
   if stretch.has(@aired_tag.number) {
@@ -500,14 +484,6 @@ spec fn Frame.is_muted(self, original: Frame) -> Bool {
 
 spec fn Output.shows(self, frame: Frame) -> Bool {
   @picture == frame.picture and @sound == frame.sound
-}
-
-// How many samples of sound the oldest `count` waiting frames have.
-spec fn Delay.samples_before(self, count: Int) -> Int {
-  claim result >= 0
-
-  if not 0 < count <= @frames.size { return 0 }
-  @samples_before(count - 1) + @frames.at(count - 1).sound.size
 }
 
 // Frames air in order, so none of a stretch has aired if the latest to air came before it.

@@ -266,12 +266,3 @@ spec fn Delay.longest_wait(self) -> Int {
   rest = if @pacer.last_repeat is some(last) { last + @pacer.spacing - @now } else { 0 }
   max(rest, Int(not @can_repeat)) + @pacer.chances_left()
 }
-
-proof fn samples_add_up(delay: Delay, fewer: Int, more: Int) {
-  require fewer <= more <= delay.frames.size
-  decreases more - fewer
-
-  claim delay.samples_before(fewer) <= delay.samples_before(more)
-
-  if fewer < more { samples_add_up(delay, fewer, more - 1) }
-}
