@@ -169,6 +169,26 @@ test "a capture that writes nothing can't bring a dumped frame back" {
   }
 }
 
+test "nor can it bring back the part of a late dump or mute that had aired" {
+  // With a short margin, most of the spares hold frames that have only just aired.
+  var delay = running_delay(), frame = Frame.blank(2, 1)
+  _ = delay.dump(delay.last(400ms))
+  expect delay.play(6) == "3 8 9 10 11 12"
+
+  is_dump = each(true, false)
+  stretch = Stretch { from: 9, to: 14 }
+  expect (if is_dump { delay.dump(stretch) } else { delay.mute(stretch) }) == :late(1)
+  for _ in 0..20 {
+    _ = delay.receive(edit frame)
+    delay.tick()
+    if is_dump {
+      expect not delay.output().picture.any(mark => stretch.has(mark))
+    }
+
+    expect not delay.output().sound.any(sample => stretch.has(sample / 100))
+  }
+}
+
 test "muting silences a stretch, and keeps its pictures and the protection" {
   var delay = running_delay()
   expect delay.mute(Stretch { from: 4, to: 6 }) == :in_time(2)
