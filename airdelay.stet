@@ -211,8 +211,8 @@ pub fn Delay.receive(edit self, edit frame: Frame) -> Int fails Rejected {
   }
 
   // Nothing is copied into the spare. It comes back just as it was, or wiped if it was dumped.
-  spec spare = (old @frames).next_spare()
-  spec is_wiped = (old @tags).next_spare().is_dumped
+  spec spare = (old @frames).slot(old @tags.size)
+  spec is_wiped = (old @tags).slot(old @tags.size).is_dumped
 
   claim if succeeds {
     if is_wiped { frame.is_blank() } else { identical(frame, spare) }

@@ -22,16 +22,22 @@ pub fn Ring.at(self, index: Int) -> edit T {
   @slots[@slot_of(index)]
 }
 
-// The spare that the next push will hand back.
-pub spec fn Ring.next_spare(self) -> T { @slots[@slot_of(@size)] }
+// Like `at`, but it carries on past the newest item to the spares, in the order that they'll be
+// used.
+pub fn Ring.slot(self, index: Int) -> edit T {
+  require 0 <= index < @capacity()
+
+  @slots[@slot_of(index)]
+}
 
 // Adds an item as the newest, and leaves a spare in its place.
 pub fn Ring.push(edit self, edit item: T) {
   require @size < @capacity()
 
   claim @size == old @size + 1 and @capacity() == old @capacity()
-  claim identical(@at(old @size), old item) and identical(item, (old self).next_spare())
+  claim identical(@at(old @size), old item) and identical(item, (old self).slot(old @size))
   claim every i in 0..old @size { identical(@at(i), (old self).at(i)) }
+  claim every i in @size..@capacity() { identical(@slot(i), (old self).slot(i)) }
 
   slot = @slot_of(@size)
   swap(edit @slots[slot], edit item)
@@ -45,6 +51,8 @@ pub fn Ring.pop(edit self, edit item: T) {
   claim @size == old @size - 1 and @capacity() == old @capacity()
   claim identical(item, (old self).at(0))
   claim every i in 0..@size { identical(@at(i), (old self).at(i + 1)) }
+  claim every i in @size..@capacity() - 1 { identical(@slot(i), (old self).slot(i + 1)) }
+  claim identical(@slot(@capacity() - 1), old item)
 
   swap(edit @slots[@head], edit item)
   @head = @slot_of(1)
@@ -59,17 +67,35 @@ pub fn Ring.remove_range(edit self, from: Int, to: Int) {
   claim every i in 0..from { identical(@at(i), (old self).at(i)) }
   claim every i in from..@size { identical(@at(i), (old self).at(i + (to - from))) }
 
+  // Two rings that are given the same calls keep their spares in step too.
+  claim every i in 0..@capacity() {
+    identical(@slot(i), (old self).slot(moved_from(i, from, to, old @size)))
+  }
+
   gap = to - from
   for index in to..@size {
     // The older items stay put, those that are done have moved up, and the rest are yet to move.
     invariant every i in 0..from { identical(@at(i), (old self).at(i)) }
     invariant every i in from..index - gap { identical(@at(i), (old self).at(i + gap)) }
     invariant every i in index..@size { identical(@at(i), (old self).at(i)) }
+    invariant every i in 0..@capacity() {
+      identical(@slot(i), (old self).slot(moved_from(i, from, to, index)))
+    }
 
     @slots.swap(@slot_of(index - gap), @slot_of(index))
   }
 
   @size -= gap
+}
+
+// Where the item at `index` was, before those in `to..end` were each swapped up to start at `from`.
+pub spec fn moved_from(index: Int, from: Int, to: Int, end: Int) -> Int {
+  claim if 0 <= from <= to { result == index or (0 <= index < end and 0 <= result < end) }
+  decreases max(end - to, 0)
+
+  if end <= to { return index }
+  (near, far) = (end - 1 - (to - from), end - 1)
+  moved_from(if index == near { far } else if index == far { near } else { index }, from, to, far)
 }
 
 fn Ring.slot_of(self, index: Int) -> Size {

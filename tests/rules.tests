@@ -49,6 +49,12 @@ fn Shot.is_shown_by(self, output: Output) -> Bool {
   output.picture == @picture and output.sound == @sound
 }
 
+fn silence(edit shots: List<Shot>, numbers: Set<Int>) {
+  for edit shot in shots {
+    if numbers.has(shot.number) { shot.sound.fill(0) }
+  }
+}
+
 const holding = Shot { number: -1, picture: [1, 2, 3], sound: [4] }
 
 type Model {
@@ -104,9 +110,9 @@ fn Model.check_command(edit self, stretch: Stretch, caught: Caught, is_dump: Boo
   @missed.extend(@aired.map(shot => shot.number).filter(number => numbers.has(number)))
   if is_dump { @dumped.add_all(numbers) }
   @waiting.retain(shot => not @dumped.has(shot.number))
-  for edit shot in @waiting {
-    if numbers.has(shot.number) { shot.sound.fill(0) }
-  }
+  @spent.retain(shot => not @dumped.has(shot.number))
+  silence(edit @waiting, numbers)
+  silence(edit @spent, numbers)
 
   if @aired.last() is some(last) and numbers.has(last.number) {
     if is_dump { @source = :holding } else { @aired[@aired.size - 1].sound.fill(0) }
