@@ -25,4 +25,4 @@
 - A late dump or mute still acts on the part of its stretch that's waiting, and on the frame that the latest tick chose: `output` then gives the holding frame, or silence. That frame isn't counted as caught, since it may have aired.
 - A frame's movement is measured as it comes in, from the newest waiting picture, or with none waiting from the frame that aired last. It's never measured from the holding picture. The very first is measured from zeros.
 - Neither a dump nor a mute can be undone. A muted frame counts as quiet when repeats are chosen.
-- A spare holds an old frame that has aired, or zeros, and never one that was dumped in time. Its sound has that old frame's length, and a late mute may have erased it.
+- A spare holds an old frame that has aired, or zeros, and never one that a dump has named, even a late one. Its sound has that old frame's length, and is erased if a mute has named it.

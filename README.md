@@ -52,6 +52,7 @@ The package has no clock of its own. On each of your ticks, `receive` the frame 
 ## What's proved
 These hold for any frames, any frame rate and any order of calls, with each span rounded up to whole ticks. proved.stet has the laws about whole sessions.
 - After a dump, `output` never gives a frame of that stretch, and after a mute, whatever it gives of that stretch is silent. That covers repeats, and a command that lands between `tick` and `output`.
+- After a dump, however late, `receive` never hands back a picture or a sound of that stretch as a spare, and after a mute, never a sound. Neither can reach the spare that you already hold, so don't `receive` a frame that you only partly captured.
 - Every frame that's received and isn't dumped airs, in order, and no later than `delay` after it came in. The first to air waits just that long.
 - A frame airs with the picture and the sound that it came in with, or as much silence if it was muted.
 - Each tick's output is the next frame, the latest frame again or the holding frame. A tick chooses the holding frame only if nothing is waiting, or the first frame hasn't had its delay.
@@ -68,7 +69,7 @@ The proofs stop at `output`. Ticking on time is up to you, and no command can ta
 ## What's only tested
 - The arithmetic of the scores for movement and loudness. A picture of over 256 KiB is sampled, so a small movement can be missed.
 - That no picture is copied into a buffer that already exists. The model checks what every spare holds, and test/no_copies.stet checks that each kind of call typically takes less than half as long as one copy of a 64 MiB picture.
-- That a spare is blank or has aired. One that's marked as dumped is proved to be wiped, but that a dump's mark stays with its buffers is only tested.
+- That a spare is blank or has aired.
 - That repeats land in a program's pauses with the default `calm`, and only on the demo's simulated studio.
 
 tests/rules.tests also runs generated sessions against a plain model, at 23.976, 25, 29.97, 59.94 and generated frame rates, and with spans that aren't whole ticks.

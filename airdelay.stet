@@ -348,14 +348,21 @@ pub fn Delay.dump(edit self, stretch: Stretch) -> Caught fails NotReceived {
   }
 
   (from, to) = @locate(stretch)
-  for index in from..to {
-    invariant every i in 0..@tags.size { from <= i < to or @holds_same(i, old self, i) }
-
-    @tags.at(index).is_dumped = true
-  }
-
   @frames.remove_range(from, to)
   @tags.remove_range(from, to)
+
+  // Those frames are spares now, and so are any of the stretch that have left the air.
+  spec unmarked = self
+  for index in @tags.size..@tags.capacity() {
+    invariant every i in 0..@tags.size { @holds_same(i, unmarked, i) }
+    invariant every i in 0..@tags.capacity() {
+      tag = unmarked.tags.slot(i)
+      is_marked = @tags.size <= i < index and stretch.has(tag.number)
+      identical(@tags.slot(i), Tag { ..tag, is_dumped: tag.is_dumped or is_marked })
+    }
+
+    if stretch.has(@tags.slot(index).number) { @tags.slot(index).is_dumped = true }
+  }
 
   // The caller may not have aired the latest tick's frame yet.
   if stretch.has(@aired_tag.number) {
@@ -400,6 +407,20 @@ pub fn Delay.mute(edit self, stretch: Stretch) -> Caught fails NotReceived {
 
     @frames.at(index).sound.fill(0)
     @tags.at(index).loudness = 0
+  }
+
+  // The frames that have left the air are spares, whose sound a partial capture would bring back.
+  spec unmuted = self
+  for index in @tags.size..@tags.capacity() {
+    invariant every i in 0..@tags.capacity() {
+      if @tags.size <= i < index and stretch.has(@tags.slot(i).number) {
+        @frames.slot(i).is_muted(unmuted.frames.slot(i))
+      } else {
+        identical(@frames.slot(i), unmuted.frames.slot(i))
+      }
+    }
+
+    if stretch.has(@tags.slot(index).number) { @frames.slot(index).sound.fill(0) }
   }
 
   // The caller may not have aired the latest tick's frame yet.
