@@ -336,6 +336,21 @@ test "repeats wait for the cut to air, so that no frame is later than the delay"
   expect repeated[0] == 174 and repeated.size == 75 and delay.protection() == 7s
 }
 
+test "speech isn't repeated while a pause is waiting to air" {
+  // Eight seconds of talk outlast the search's patience, and then there's a two-second pause.
+  var delay = studio_delay(), repeated = List<Int>()
+  _ = delay.dump(delay.last(3s))
+  for now in 250..2500 {
+    var frame = Frame { picture: [0, 0], sound: [if now % 250 < 200 { 5000 } else { 0 }] }
+    _ = delay.receive(edit frame)
+    delay.tick()
+    if delay.output().source is :repeat(number) { repeated.push(number) }
+  }
+
+  expect repeated.filter(number => number >= 250 and number % 250 < 200) == []
+  expect delay.protection() == 7s
+}
+
 test "after a dropout, a dump of all the protection catches that much" {
   var delay = studio_delay()
   for _ in 0..50 { delay.tick() }
