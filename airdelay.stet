@@ -279,6 +279,9 @@ pub fn Delay.tick(edit self) {
   claim if @source is :fresh(_) { identical(@aired_tag, (old self).tags.at(0)) }
   claim if @source is :repeat(_) { (old self).is_worth_repeating() }
 
+  // However long the search has taken, no busy frame is repeated while a calm one is waiting.
+  claim if @source is :repeat(_) and not @is_calm(@aired_tag) { not @has_calm_waiting() }
+
   @source = if @choose_repeat() { :repeat(@aired_tag.number) } else { @next_source() }
   if @source is :fresh(_) {
     @frames.pop(edit @aired)
@@ -517,11 +520,17 @@ spec fn Caught.is_right(self, delay: Delay, stretch: Stretch) -> Bool {
   }
 }
 
+spec fn Delay.is_calm(self, tag: Tag) -> Bool { tag.movement + tag.loudness <= @pacer.calm }
+
+spec fn Delay.has_calm_waiting(self) -> Bool {
+  any i in 0..@tags.size { @is_calm(@tags.at(i)) }
+}
+
 // Whether the frame that aired last is as calm as any that the search could wait for. If it's busy,
 // the search's patience has to have run out too.
 spec fn Delay.is_worth_repeating(self) -> Bool {
   score = @aired_tag.movement + @aired_tag.loudness
-  is_calm = score <= @pacer.calm
+  is_calm = @is_calm(@aired_tag)
   in_sight = min(@tags.size, @pacer.chances_left())
   rivals = if is_calm { min(in_sight, @pacer.spacing) } else { in_sight }
   (is_calm or @pacer.chances_left() <= @pacer.patience)

@@ -43,7 +43,12 @@ type Step =
   | dump_last(length: Few)
   | dump_protection
 
-data Shot { number: Int, picture: List<u8>, sound: List<i16> }
+data Shot { number: Int, picture: List<u8>, sound: List<i16>, movement: Int = 0 }
+
+// Sessions keep the default `calm`, and their samples are never negative.
+fn Shot.is_calm(self) -> Bool {
+  @movement + @sound.sum(sample => Int(sample)) / @sound.size <= 768
+}
 
 fn Shot.is_shown_by(self, output: Output) -> Bool {
   output.picture == @picture and output.sound == @sound
@@ -70,6 +75,21 @@ type Model {
   repeats: List<Int> = [],   // The ticks that they went out on.
 }
 
+// Whether the frame that aired last is busy, and a calm one is on its way.
+fn Model.should_wait_for_calm(self) -> Bool {
+  @aired.last() is some(last) and not last.is_calm() and @waiting.any(shot => shot.is_calm())
+}
+
+fn Model.movement_to(self, picture: [u8]) -> Int {
+  previous = @waiting.last() else @aired.last()
+  var total = 0
+  for at, sample in picture {
+    total += (Int(sample) - (previous.map(shot => Int(shot.picture[at])) else 0)).abs()
+  }
+
+  total * 256 / picture.size
+}
+
 fn Model.check_tick(edit self, output: Output) {
   match output.source {
     :fresh(number) => {
@@ -84,6 +104,7 @@ fn Model.check_tick(edit self, output: Output) {
       shot = @aired[@aired.size - 1]
       expect number == shot.number and shot.is_shown_by(output) and not @missed.has(number)
       expect @source == :fresh(number) and @has_input
+      expect not @should_wait_for_calm()
       expect @repeats.all(tick => @now - tick >= @setup.spacing)
       @repeats.push(@now)
     }
@@ -156,7 +177,8 @@ fn Session.receive(edit self, level: u8) {
   sound = List.filled(1 + number % 3, i16(level) * 10 + 1)
   @spare.picture.copy_from([level, level, u8.wrap(number)])
   @spare.sound = sound
-  @model.waiting.push(Shot { number, picture: @spare.picture, sound })
+  movement = @model.movement_to(@spare.picture)
+  @model.waiting.push(Shot { number, picture: @spare.picture, sound, movement })
   @model.has_input = true
   expect @delay.receive(edit @spare) == number
   @model.check_spare(@spare)
