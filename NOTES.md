@@ -2,7 +2,7 @@
 
 ## Open questions about the spec
 - **What is heard during a repeat?** The repeated frame's own sound, once more. Nothing is stretched or crossfaded.
-- **What if there's never a still, quiet moment?** The margin is rebuilt anyway, but slowly, from the calmest frames that can be found. A setting, `patience`, says how long to look.
+- **What if there's never a still, quiet moment?** The margin is rebuilt anyway, but slowly, from the calmest frames that can be found. A setting, `patience`, says how long to look. A pause that's already in the delay is waited for even after that, so fewer repeats land in speech, and the margin comes back more slowly.
 - **When is the holding picture "necessary"?** While the delay first fills, and whenever there's no frame to air. After a dump of everything, the program goes out live with no protection, and doesn't hide behind the holding picture.
 - **May the program run later than `delay` while its margin is rebuilt?** No, by rule 6. The frames from before a cut are that late already, so repeats wait until they've aired. The price is that protection starts to come back up to one `delay` later than it could.
 - **Are "the last few seconds" those of the clock or of the program?** Whichever reaches further back, so that rule 5 holds after a dropout or an earlier dump. So two dumps of the last 3 s, one straight after the other, cut 6 s.

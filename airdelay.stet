@@ -30,7 +30,8 @@ pub data Settings {
   // change in the picture's samples, in 256ths of a level. Loudness is the sound's mean magnitude.
   calm: Size = 768,
 
-  // How long to wait for a calm frame, before settling for the calmest in as long again.
+  // How long to wait for a calm frame, before settling for a busy one in as long again. A calm
+  // frame that has already come in is always waited for.
   patience: Span = 3s,
 }
 

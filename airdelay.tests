@@ -240,7 +240,7 @@ test "a frame is repeated only once, even with no spacing" {
   var delay = Delay.new(settings, marked(holding_mark))
   expect delay.play(4) == "H H H 0"
   _ = delay.dump(delay.last(300ms))
-  expect delay.play(7) == "0r 4 4r 5 5r 6 7"
+  expect delay.play(7) == "0r 4 5 5r 6 6r 7"  // Frame 4 is busy, and gives way to 5.
 }
 
 test "the frame before a cut can be repeated" {
@@ -338,16 +338,18 @@ test "repeats wait for the cut to air, so that no frame is later than the delay"
 
 test "speech isn't repeated while a pause is waiting to air" {
   // Eight seconds of talk outlast the search's patience, and then there's a two-second pause.
-  var delay = studio_delay(), repeated = List<Int>()
+  var delay = studio_delay()
   _ = delay.dump(delay.last(3s))
   for now in 250..2500 {
     var frame = Frame { picture: [0, 0], sound: [if now % 250 < 200 { 5000 } else { 0 }] }
     _ = delay.receive(edit frame)
     delay.tick()
-    if delay.output().source is :repeat(number) { repeated.push(number) }
+    if delay.output().source is :repeat(number) and delay.output().sound != [0] {
+      next_pause = number / 250 * 250 + 200
+      expect now < next_pause
+    }
   }
 
-  expect repeated.filter(number => number >= 250 and number % 250 < 200) == []
   expect delay.protection() == 7s
 }
 

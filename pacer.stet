@@ -2,7 +2,7 @@
 //
 // A search starts once the spacing since the last repeat has passed. For `patience` frames, only a
 // calm one will do. Some programs are never calm, so after that the search settles for the calmest
-// that it can find in as many frames again.
+// that it can find in as many frames again, unless a calm one has come in by then.
 
 // A count of ticks, which is never more than a Duration's count of microseconds.
 type Ticks = Int where 0 <= it <= 1 << 60
@@ -13,7 +13,7 @@ pub type Pacer {
   pub readonly calm: Int,                  // The most activity that counts as still and quiet.
   pub readonly last_repeat: Size? = none,  // The tick that it went out on.
 
-  // How many frames this search has passed over, and the lowest activity among them.
+  // How many of its chances this search has passed over, and the lowest activity that it has seen.
   passed: Int = 0,
   lowest_passed: Int = Int.max_value(),
 } where 0 <= passed <= 2 * patience
@@ -46,15 +46,21 @@ pub fn Pacer.offer(
     old @passed >= @patience and every i in 0..in_sight { activity <= upcoming(i) }
   }
 
+  claim if result and activity > @calm {
+    every i in 0..waiting { upcoming(i) > @calm }
+  }
+
   // A calm frame is taken, unless there's a calmer one within the spacing.
   spec is_calmest = every i in 0..min(waiting, old @spacing) { activity <= upcoming(i) }
 
   claim if (old self).is_rested(now) and activity <= @calm and is_calmest { result }
 
-  // Every search starts with all of its patience, and ends in a repeat.
+  // Every search starts with all of its patience, and only outlasts it to reach a calm frame.
   claim if result { @chances_left() == 2 * @patience }
   claim if (old self).is_rested(now) and not result {
-    0 <= @chances_left() and @chances_left() == (old self).chances_left() - 1
+    @chances_left() == max((old self).chances_left() - 1, 0)
+      and ((old self).chances_left() > 0
+        or (activity > @calm and any i in 0..waiting { upcoming(i) <= @calm }))
   }
 
   // No patience is spent until the spacing has passed.
@@ -68,7 +74,7 @@ pub fn Pacer.offer(
     @passed = 0
     @lowest_passed = Int.max_value()
   } else {
-    @passed += 1
+    if @chances_left() > 0 { @passed += 1 }
     @lowest_passed = min(@lowest_passed, activity)
   }
 
@@ -80,7 +86,7 @@ pub fn Pacer.is_rested(self, now: Size) -> Bool {
   if @last_repeat is some(last) { now - last >= @spacing } else { true }
 }
 
-// Returns how many more frames this search may pass over.
+// Returns how many more frames this search may pass over, unless it's waiting for a calm one.
 pub fn Pacer.chances_left(self) -> Int { 2 * @patience - @passed }
 
 fn Pacer.is_best_chance(self, activity: Int, waiting: Size, upcoming: pure fn(Int) -> Int) -> Bool {
@@ -92,6 +98,9 @@ fn Pacer.is_best_chance(self, activity: Int, waiting: Size, upcoming: pure fn(In
   }
 
   if @passed < @patience { return false }
+
+  // A calm frame that has already come in is worth the wait, however little patience is left.
+  if not is_lowest(@calm + 1, waiting, upcoming) { return false }
 
   // After a large dump there's little to look ahead at, so the frames behind have to stand in for
   // the ones that haven't come in.

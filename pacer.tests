@@ -32,11 +32,17 @@ test "once its patience runs out, a search settles for the calmest that it has l
   expect repeats([20, 90, 90, 70, 60, 40, 50, 30], spacing: 2, patience: 3, sight: 9) == [5]
 }
 
+test "a search outlasts its patience for a calm frame, but only one that has come in" {
+  program = [50, 50, 50, 50, 50, 50, calm, 50]
+  expect repeats(program, spacing: 9, patience: 1, sight: 5) == [6]
+  expect repeats(program, spacing: 9, patience: 1, sight: 4) == [1]
+}
+
 test "with nothing in sight, it settles for a frame that's as calm as any that it passed" {
   expect repeats([40, 90, 90, 70, 40, 30, 50], spacing: 2, patience: 3, sight: 0) == [4]
 }
 
-test "a search ends at twice its patience, however the program goes" {
+test "a search ends at twice its patience, however a busy program goes" {
   falling = [90, 80, 70, 60, 50, 40]
   rising = [40, 50, 60, 70, 80, 90]
   expect repeats(falling, spacing: 2, patience: 2, sight: 9) == [4]

@@ -302,7 +302,8 @@ fn protection_holds(edit delay: Delay) -> Bool {
 }
 
 // Once the latest cut has aired, each missing frame is won back within `spacing`, twice `patience`
-// and two ticks, however busy the program is.
+// and two ticks, however busy the program is. That leaves out the ticks on which a busy frame gives
+// way to a calm one that's waiting.
 fn margin_comes_back(edit delay: Delay, program: [Frame]) -> Bool fails Rejected {
   require delay.is_unbroken()
 
@@ -310,28 +311,52 @@ fn margin_comes_back(edit delay: Delay, program: [Frame]) -> Bool fails Rejected
 
   start = delay.tags.size
   ticks_each = delay.pacer.spacing + 2 * delay.pacer.patience + 2
+  var ticks = 0
+  for shot in program {
+    invariant delay.tags.size == delay.full_margin
+      or ticks + delay.longest_search() < (delay.tags.size - start + 1) * ticks_each
+
+    gave_way = delay.pass_through(shot)
+    if not gave_way { ticks += 1 }
+  }
+
+  delay.tags.size >= min(delay.full_margin, start + ticks / ticks_each)
+}
+
+// Those ticks add no more than one `delay` for each missing frame.
+fn margin_comes_back_in_the_end(edit delay: Delay, program: [Frame]) -> Bool fails Rejected {
+  require delay.is_unbroken()
+
+  claim if succeeds { result }
+
+  start = delay.tags.size
+  ticks_each = delay.pacer.spacing + 2 * delay.pacer.patience + 2 + delay.full_margin
   for ticks, shot in program {
     invariant delay.tags.size == delay.full_margin
       or ticks + delay.longest_wait() < (delay.tags.size - start + 1) * ticks_each
 
-    delay.pass_through(shot)
+    _ = delay.pass_through(shot)
   }
 
   delay.tags.size >= min(delay.full_margin, start + program.size / ticks_each)
 }
 
-// Runs one tick with a frame, which either wins a frame back or gets closer to it.
-fn Delay.pass_through(edit self, shot: Frame) fails Rejected {
+// Runs one tick with a frame, which either wins a frame back or gets closer to it. It returns
+// whether the frame on air was busy, and a calm one was waiting.
+fn Delay.pass_through(edit self, shot: Frame) -> Bool fails Rejected {
   require @is_unbroken()
 
   claim if succeeds { @is_unbroken() and @tags.size >= old @tags.size }
   claim if succeeds and @tags.size == old @tags.size and @tags.size < @full_margin {
-    @longest_wait() < (old self).longest_wait()
+    @longest_search() <= (old self).longest_search() - Int(not result)
+      and @longest_wait() < (old self).longest_wait()
   }
 
   var frame = Frame { picture: shot.picture, sound: shot.sound }
   _ = @receive(edit frame)
+  gives_way = @aired_tag.activity() > @pacer.calm and @count_before_calm() < @tags.size
   @tick()
+  gives_way
 }
 
 // Whether a tick has just ended, and every frame since the oldest that's waiting is there too.
@@ -339,8 +364,26 @@ fn Delay.is_unbroken(self) -> Bool {
   not @has_input and (@tags.size == 0 or @number_at(0) + @tags.size == @now)
 }
 
-// The most ticks that can go by before the next repeat.
-spec fn Delay.longest_wait(self) -> Int {
+// Counts the waiting frames that come before the first calm one.
+fn Delay.count_before_calm(self) -> Size {
+  claim result <= @tags.size and every i in 0..result { not @is_calm(@tags.at(i)) }
+  claim result == @tags.size or @is_calm(@tags.at(result))
+
+  for index in 0..@tags.size {
+    if @tags.at(index).activity() <= @pacer.calm { return index }
+  }
+
+  @tags.size
+}
+
+// The most ticks that can go by before the search has no chances left.
+spec fn Delay.longest_search(self) -> Int {
   rest = if @pacer.last_repeat is some(last) { last + @pacer.spacing - @now } else { 0 }
   max(rest, Int(not @can_repeat)) + @pacer.chances_left()
+}
+
+// The most ticks that can go by before the next repeat, while the margin is short.
+spec fn Delay.longest_wait(self) -> Int {
+  if @longest_search() > 0 { return @longest_search() + @full_margin }
+  if @is_calm(@aired_tag) { 0 } else { @count_before_calm() + 1 }
 }

@@ -234,20 +234,23 @@ fn Session.take_step(edit self, step: Step) {
   @model.check_output(@delay.output())
 }
 
-// However busy the program is, each missing frame comes back within the README's bound.
+// However busy the program is, each missing frame comes back within both of the README's bounds.
 fn Session.recover(edit self, level: fn(Int) -> u8) {
   Setup { delay, spacing, patience, .. } = @model.setup
   @tick()
 
-  // The bound runs from when the frames before the latest cut or dropout have aired.
+  // The bounds run from when the frames before the latest cut or dropout have aired.
   while @model.waiting.first() is some(next) and @model.now - next.number > @model.waiting.size {
     @receive(level(0))
     @tick()
   }
 
   missing = delay - @model.waiting.size
-  for tick in 0..missing * (spacing + 2 * patience + 2) {
+  var ticks_left = missing * (spacing + 2 * patience + 2)
+  for tick in 0..ticks_left + missing * delay {
+    if ticks_left == 0 { break }
     @receive(level(tick))
+    if not @model.should_wait_for_calm() { ticks_left -= 1 }
     @tick()
   }
 
