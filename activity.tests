@@ -43,6 +43,16 @@ test "a change to the whole of a large picture is measured exactly" {
   expect movement(List.filled(1_000_003, u8(9)), List.filled(1_000_003, u8(6))) == 3 * 256
 }
 
+test "a change to a sixteenth of a 1440p picture is seen" {
+  // In planar 4:2:2, the first half of the samples are the picture's brightness.
+  before = List.filled(2560 * 1440 * 2, u8(0))
+  var after = List.filled(before.size, u8(0))
+  for row in 400..760 { after[row * 2560 + 800..row * 2560 + 1440].fill(255) }
+
+  exact = 255 * 256 / 32
+  expect exact / 2 < movement(before, after) < exact * 2
+}
+
 // Whether any run reads part of a block of a picture. Its measures are in samples and rows.
 fn is_watched(width: Int, height: Int, left: Int, top: Int, across: Int, down: Int) -> Bool {
   for band in top * band_count / height..=(top + down - 1) * band_count / height {
