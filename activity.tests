@@ -53,10 +53,40 @@ test "a change to a sixteenth of a 1440p picture is seen" {
   expect exact / 2 < movement(before, after) < exact * 2
 }
 
+// A pixel has `across` samples in the picture's first plane, and `halves` half samples in all.
+table Layout | across: Int | halves: Int {
+  gray       | 1           | 2
+  planar_420 | 1           | 3
+  planar_422 | 1           | 4
+  planar_444 | 1           | 6
+  packed_422 | 2           | 4
+  rgb        | 3           | 6
+  rgba       | 4           | 8
+}
+
+const resolutions = [
+  (640, 480),
+  (720, 480),
+  (720, 486),
+  (720, 576),
+  (960, 540),
+  (1280, 720),
+  (1440, 1080),
+  (1920, 540),
+  (1920, 1080),
+  (1920, 1088),
+  (2048, 1080),
+  (2048, 2048),
+  (2560, 1440),
+  (3840, 2160),
+  (4096, 2160),
+  (7680, 4320),
+]
+
 // Whether any run reads part of a block of a picture. Its measures are in samples and rows.
-fn is_watched(width: Int, height: Int, left: Int, top: Int, across: Int, down: Int) -> Bool {
-  for band in top * band_count / height..=(top + down - 1) * band_count / height {
-    (from, to) = run_in_band(width * height, band)
+fn is_watched(size: Size, width: Int, left: Int, top: Int, across: Int, down: Int) -> Bool {
+  for band in top * width * band_count / size..=(top + down - 1) * width * band_count / size {
+    (from, to) = run_in_band(size, band)
     for row in max(top, from / width)..min(top + down, to / width + 1) {
       if from < row * width + left + across and row * width + left < to { return true }
     }
@@ -66,11 +96,13 @@ fn is_watched(width: Int, height: Int, left: Int, top: Int, across: Int, down: I
 }
 
 test "no block of an eighth of a picture's width and height goes unwatched" {
-  (width, height) = each((1440, 576), (2560, 720), (3840, 1080), (4096, 2048), (7680, 2160))
+  (pixels, height) = each(resolutions)
+  layout = each(Layout.all)
+  (size, width) = (pixels * height * layout.halves / 2, pixels * layout.across)
   for row in 0..=28 {
     for column in 0..=28 {
       left = column * width / 32
-      expect is_watched(width, height, left, row * height / 32, width / 8, height / 8)
+      expect is_watched(size, width, left, row * height / 32, width / 8, height / 8)
     }
   }
 }
