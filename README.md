@@ -67,7 +67,7 @@ These hold for any frames, any frame rate and any order of calls, with each span
 The proofs stop at `output`. Ticking on time is up to you, and no command can take back what you've already sent to air.
 
 ## What's only tested
-- The arithmetic of the scores for movement and loudness. A picture of over 256 KiB is sampled, so a small movement can be missed.
+- The arithmetic of the scores for movement and loudness. A picture of over 256 KiB is sampled, so a small movement can be missed. Blocks of an eighth of its width and height are tested to be seen, at 16 common resolutions in seven layouts.
 - That no picture is copied into a buffer that already exists. The model checks what every spare holds, and test/no_copies.stet checks that each kind of call typically takes less than half as long as one copy of a 64 MiB picture.
 - That a spare is blank or has aired.
 - That repeats land in a program's pauses with the default `calm`, and only on the demo's simulated studio.
@@ -75,4 +75,4 @@ The proofs stop at `output`. Ticking on time is up to you, and no command can ta
 tests/rules.tests also runs generated sessions against a plain model, at 23.976, 25, 29.97, 59.94 and generated frame rates, and with spans that aren't whole ticks.
 
 ## Speed
-bench/main.stet times three minutes at 59.94 frames a second, with 16 channels of sound and a delay of seven seconds. On one x86-64 core, a tick's calls typically take 60 µs for HD and 80 µs for UHD. The slowest tick took 0.7 ms for HD and 2 ms for UHD, and muting all seven seconds takes 1 ms.
+bench/main.stet times three minutes at 59.94 frames a second, with 16 channels of sound and a delay of seven seconds. On one x86-64 core, a tick's calls typically take 150 µs for HD and 240 µs for UHD. The slowest tick took 1.4 ms for HD and 5 ms for UHD, and muting all seven seconds takes 2 ms.

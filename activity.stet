@@ -3,11 +3,11 @@
 // thousands.
 
 // Sums are taken a run at a time, so that they fit in narrow vector lanes.
-const run_size = 1024
+const run_size = 256
 
 // Reading the whole of a large picture would cost as much as copying it. So it's cut into this many
 // bands, and one run of each is read.
-const band_count = 256
+const band_count = 1024
 
 // Returns the mean difference between two pictures' samples, in 256ths of a level. It's exact for
 // pictures of up to 256 KiB, and an estimate for larger ones.
@@ -34,9 +34,9 @@ inline fn run_in_band(picture_size: Size, band: Int) -> (Int, Int) {
   end = picture_size * (band + 1) / band_count
   if end - start <= run_size { return (start, end) }
 
-  // Runs at a fixed offset could all fall in the same columns, and miss the rest of the picture.
-  // Steps of 157/256, which is near the golden ratio, scatter them.
-  from = start + (end - start - run_size) * (band * 157 % 256) / 256
+  // Whatever fixed step the offsets took, the runs would line up in stripes at some picture's
+  // width, and miss all that's between. Squares modulo a prime have no such step.
+  from = start + (end - start - run_size) * (band * band * 157 % 1031) / 1031
   (from, from + run_size)
 }
 
