@@ -60,7 +60,7 @@ These hold for any frames, any frame rate and any order of calls, with each span
 - The protection that's reported is all that's waiting. `dump(last(protection()))` is in time, catches that much and leaves nothing, for any delay of under 36,000 years.
 - `last` reaches just as far back as is said above, and a dump or a mute reports just how many of its stretch's frames were waiting.
 - Once the latest cut or dropout has aired, the whole margin comes back within the time given for `patience`, however busy the program is. That needs a frame on every tick, and no more commands.
-- Each frame is scored from its own sound and the program's picture before it. Going by those scores, the search for a repeat never picks a frame if it could wait for a calmer one that has come in and is within the spacing. It picks a busy frame only once its patience has run out, and never while a calm one is waiting.
+- Each frame is scored from its own sound and the program's picture before it. Going by those scores, the search for a repeat never picks a frame if it could wait for a calmer one that has come in and is within the spacing. It picks a calm frame unless there's such a calmer one. It picks a busy frame only once its patience has run out, and never while a calm one is waiting.
 - `receive`, `tick`, `output`, `dump` and `mute` never allocate, so they make no new picture. Nor do they change the picture of a frame that's waiting or on air, or the holding one, and `receive` hands back its spare untouched or wiped.
 - No index or sum can fail. It can still panic if the delay is too long to fit in memory or in a Duration, or after 2^56 ticks.
 

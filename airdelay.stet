@@ -283,6 +283,9 @@ pub fn Delay.tick(edit self) {
   // However long the search has taken, no busy frame is repeated while a calm one is waiting.
   claim if @source is :repeat(_) and not @is_calm(@aired_tag) { not @has_calm_waiting() }
 
+  // Nor is a calm moment wasted.
+  claim if (old self).is_calm_chance() { @source is :repeat(_) }
+
   @source = if @choose_repeat() { :repeat(@aired_tag.number) } else { @next_source() }
   if @source is :fresh(_) {
     @frames.pop(edit @aired)
@@ -525,6 +528,19 @@ spec fn Delay.is_calm(self, tag: Tag) -> Bool { tag.movement + tag.loudness <= @
 
 spec fn Delay.has_calm_waiting(self) -> Bool {
   any i in 0..@tags.size { @is_calm(@tags.at(i)) }
+}
+
+// Whether a repeat is wanted and allowed, and the frame that aired last is calm, with none calmer
+// waiting within the spacing.
+spec fn Delay.is_calm_chance(self) -> Bool {
+  @has_input
+    and @can_repeat
+    and @pacer.is_rested(@now)
+    and @is_calm(@aired_tag)
+    and (@tags.size == 0 or @now - @number_at(0) < @full_margin)
+    and every i in 0..min(@tags.size, @pacer.spacing) {
+      @aired_tag.activity() <= @tags.at(i).activity()
+    }
 }
 
 // Whether the frame that aired last is as calm as any that the search could wait for. If it's busy,
