@@ -41,6 +41,17 @@ fn main() -> u8 {
     times.get_or_insert(name, []).push(taken)
   }
 
+  // Late commands are timed apart, since they leave every spare to be wiped.
+  for _ in 0..rounds {
+    for _ in 0..4 {
+      _ = delay.receive(edit frame)
+      delay.tick()
+    }
+
+    times.get_or_insert("late mute", []).push(time(() => { _ = delay.mute(delay.last(1s)) }))
+    times.get_or_insert("late dump", []).push(time(() => { _ = delay.dump(delay.last(1s)) }))
+  }
+
   Console.print("a copy: {quickest_copy}")
   var quick = 0
   for name, all_taken in times {
@@ -49,6 +60,6 @@ fn main() -> u8 {
     if median < quickest_copy / 2 { quick += 1 }
   }
 
-  // All six kinds of call have to have been made.
-  if quick == 6 { 0 } else { 1 }
+  // All eight kinds of call have to have been made.
+  if quick == 8 { 0 } else { 1 }
 }
