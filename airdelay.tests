@@ -243,6 +243,15 @@ test "a frame is repeated only once, even with no spacing" {
   expect delay.play(7) == "0r 4 5 5r 6 6r 7"  // Frame 4 is busy, and gives way to 5.
 }
 
+test "a dump of everything just before a tick leaves it the holding frame or a repeat" {
+  (calm, aired) = each((0, "H"), (anything_is_calm, "2r"))
+  var delay = running_delay(calm)
+  delay.feed()
+  expect delay.dump(delay.last(delay.protection())) == :in_time(6)
+  expect delay.play(1, has_input: false) == aired and delay.protection() == 0s
+  expect delay.play(2) == "9 10"
+}
+
 test "the frame before a cut can be repeated" {
   var delay = running_delay(anything_is_calm)
   _ = delay.dump(Stretch { from: 3, to: 4 })

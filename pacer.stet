@@ -13,7 +13,7 @@ pub type Pacer {
   pub readonly calm: Int,                  // The most activity that counts as still and quiet.
   pub readonly last_repeat: Size? = none,  // The tick that it went out on.
 
-  // How many of its chances this search has passed over, and the lowest activity that it has seen.
+  // How many of its chances this search has passed over, and the lowest activity that it passed.
   passed: Int = 0,
   lowest_passed: Int = Int.max_value(),
 } where 0 <= passed <= 2 * patience
@@ -92,7 +92,7 @@ pub fn Pacer.chances_left(self) -> Int { 2 * @patience - @passed }
 fn Pacer.is_best_chance(self, activity: Int, waiting: Size, upcoming: pure fn(Int) -> Int) -> Bool {
   in_sight = min(waiting, @chances_left())
 
-  // A calm frame only gives way to a calmer one that's too close to be repeated as well.
+  // A calm frame only gives way to a calmer one within the spacing.
   if activity <= @calm {
     return is_lowest(activity, min(in_sight, @spacing), upcoming)
   }
