@@ -111,7 +111,7 @@ fn Delay.follow_call(edit self, call: Call, cut: Frame, edit fate: Fate) {
   proved require @keeps_track_of(cut, fate)
   proved require fate.stretch.has(@now) or not call.brings_in(cut)
 
-  claim @keeps_track_of(cut, fate) by { cases call }
+  claim @keeps_track_of(cut, fate)
 
   match call {
     :receive(picture, sound) => {

@@ -78,6 +78,8 @@ pub fn Ring.remove_range(edit self, from: Int, to: Int) {
     invariant every i in 0..from { identical(@at(i), (old self).at(i)) }
     invariant every i in from..index - gap { identical(@at(i), (old self).at(i + gap)) }
     invariant every i in index..@size { identical(@at(i), (old self).at(i)) }
+
+    // Where each slot ends up depends only on the indexes, and not on what the ring holds.
     invariant every i in 0..@capacity() {
       identical(@slot(i), (old self).slot(moved_from(i, from, to, index)))
     }
