@@ -42,6 +42,10 @@ inline fn run_in_band(picture_size: Size, band: Int) -> (Int, Int) {
 
 // Returns the mean magnitude of a sound's samples.
 pub simd fn loudness(sound: [i16]) -> u16 {
+  // However much of a sound is silent, it's as loud as its loudest sample, and no louder.
+  claim every sample in sound { Int(sample).abs() <= result }
+  claim result == 0 or any sample in sound { Int(sample).abs() == result }
+
   if sound.is_empty() { return 0 }
   var total: u64 = 0
   for start in 0..sound.size by run_size {
