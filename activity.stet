@@ -40,19 +40,15 @@ inline fn run_in_band(picture_size: Size, band: Int) -> (Int, Int) {
   (from, from + run_size)
 }
 
-// Returns the mean magnitude of a sound's samples.
+// Returns the largest magnitude of any of a sound's samples, or 0 if it has none.
 pub simd fn loudness(sound: [i16]) -> u16 {
   // However much of a sound is silent, it's as loud as its loudest sample, and no louder.
   claim every sample in sound { Int(sample).abs() <= result }
   claim result == 0 or any sample in sound { Int(sample).abs() == result }
 
-  if sound.is_empty() { return 0 }
-  var total: u64 = 0
-  for start in 0..sound.size by run_size {
-    total += magnitude(sound[start..min(start + run_size, sound.size)])
-  }
-
-  u16(total / u64(sound.size))
+  var peak: u16 = 0
+  for sample in sound { peak = max(peak, sample.abs()) }
+  peak
 }
 
 inline fn difference(before: [u8], after: [u8]) -> u32 {
@@ -62,15 +58,5 @@ inline fn difference(before: [u8], after: [u8]) -> u32 {
 
   var total: u32 = 0
   for i in 0..after.size { total += u32((i32(before[i]) - i32(after[i])).abs()) }
-  total
-}
-
-inline fn magnitude(sound: [i16]) -> u32 {
-  require sound.size <= run_size
-
-  claim result <= 32_768 * sound.size
-
-  var total: u32 = 0
-  for sample in sound { total += sample.abs() }
   total
 }

@@ -6,9 +6,7 @@ fn plain_movement(before: [u8], after: [u8]) -> Int {
   if after.is_empty() { 0 } else { total * 256 / after.size }
 }
 
-fn plain_loudness(sound: [i16]) -> Int {
-  if sound.is_empty() { 0 } else { sound.sum(sample => Int(sample).abs()) / sound.size }
-}
+fn plain_loudness(sound: [i16]) -> Int { sound.map(sample => Int(sample).abs()).max() else 0 }
 
 test "both measures agree with plain loops, around the ends of vectors and runs" {
   size = each(0, 1, 31, 32, 33, 1023, 1024, 1025, 5000)
@@ -24,6 +22,15 @@ test "stillness and silence score nothing" (picture: List<u8>) {
   expect movement(picture, picture) == 0
   expect loudness(List.filled(picture.size, i16(0))) == 0
 }
+
+test "one click sets a sound's loudness, wherever it is" {
+  click = each(i16(768), -768, 769, -769, -32_768)
+  var sound = List.filled(1920, i16(0))
+  sound[each(0, 1, 15, 16, 255, 256, 1000, 1918, 1919)] = click
+  expect loudness(sound) == Int(click).abs()
+}
+
+expect loudness([]) == 0
 
 test "the highest scores don't overflow" {
   expect movement(List.filled(5000, u8(0)), List.filled(5000, u8(255))) == 255 * 256

@@ -319,6 +319,28 @@ test "with nothing waiting, movement is measured from the frame that aired last"
   expect delay.output().source == if shade == 2 { :repeat(number) } else { :fresh(number + 1) }
 }
 
+// Whether a frame that follows the picture `before` is calm, and so is repeated at once.
+fn counts_as_calm(before: [u8], take frame: Frame) -> Bool {
+  settings = Settings { rate: ten_a_second, delay: 100ms, spacing: 0s }
+  var delay = Delay.new(settings, Frame.blank(before.size, 0))
+  var first = Frame { picture: before, sound: [] }
+  _ = delay.receive(edit first)
+  for _ in 0..3 { delay.tick() }  // This dropout empties the delay.
+
+  number = delay.receive(edit frame)
+  delay.tick()
+  _ = delay.receive(edit frame)
+  delay.tick()
+  delay.output().source == :repeat(number)
+}
+
+test "over a still picture, a click of 768 is calm, and one of 769 is busy" {
+  (click, is_calm) = each((768, true), (-768, true), (769, false), (-769, false))
+  var frame = Frame { picture: [100], sound: List.filled(1920, i16(0)) }
+  frame.sound[each(0, 1000, 1919)] = i16(click)
+  expect counts_as_calm([100], frame) == is_calm
+}
+
 // Returns a delay of seven seconds at 25 frames a second, whose margin is full.
 fn studio_delay() -> Delay {
   settings = Settings { rate: Rate { frames: 25 }, delay: 7s, spacing: 200ms }

@@ -46,9 +46,7 @@ type Step =
 data Shot { number: Int, picture: List<u8>, sound: List<i16>, movement: Int = 0 }
 
 // Sessions keep the default `calm`, and their samples are never negative.
-fn Shot.is_calm(self) -> Bool {
-  @movement + @sound.sum(sample => Int(sample)) / @sound.size <= 768
-}
+fn Shot.is_calm(self) -> Bool { @movement + (@sound.max() else 0) <= 768 }
 
 fn Shot.is_shown_by(self, output: Output) -> Bool {
   output.picture == @picture and output.sound == @sound
