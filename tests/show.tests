@@ -52,3 +52,12 @@ test "a voice on two channels of 16 gets the same repeats as one alone" {
 
   expect repeats == plain_repeats()
 }
+
+test "a grainy picture gets the same repeats as a clean one" {
+  repeats = run_show(plain_ticks, number => Frame {
+    picture: List.filled_by(4, at => u8(100 + 4 * ((number + at) % 2))),
+    sound: [voice(number)],
+  })
+
+  expect repeats == plain_repeats()
+}
