@@ -11,8 +11,13 @@ const band_count = 1024
 
 // Returns the mean difference between two pictures' samples, in 256ths of a level. It's exact for
 // pictures of up to 256 KiB, and an estimate for larger ones.
-pub simd fn movement(before: [u8], after: [u8]) -> u16 {
+pub simd fn movement(before: [u8], after: [u8], grain: u8) -> u16 {
   require before.size == after.size
+
+  // At any size, changes within the grain are never movement.
+  spec is_still = every i in 0..after.size { (Int(before[i]) - after[i]).abs() <= grain }
+
+  claim if is_still { result == 0 }
 
   if after.is_empty() { return 0 }
   var total = 0, count = 0

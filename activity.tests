@@ -14,12 +14,12 @@ test "both measures agree with plain loops, around the ends of vectors and runs"
   before = List.filled_by(size, _ => u8(rng.below(256)))
   after = List.filled_by(size, _ => u8(rng.below(256)))
   sound = List.filled_by(size, _ => i16(rng.below(65_536) - 32_768))
-  expect movement(before, after) == plain_movement(before, after)
+  expect movement(before, after, grain: 0) == plain_movement(before, after)
   expect loudness(sound) == plain_loudness(sound)
 }
 
 test "stillness and silence score nothing" (picture: List<u8>) {
-  expect movement(picture, picture) == 0
+  expect movement(picture, picture, grain: 0) == 0
   expect loudness(List.filled(picture.size, i16(0))) == 0
 }
 
@@ -33,7 +33,7 @@ test "one click sets a sound's loudness, wherever it is" {
 expect loudness([]) == 0
 
 test "the highest scores don't overflow" {
-  expect movement(List.filled(5000, u8(0)), List.filled(5000, u8(255))) == 255 * 256
+  expect movement(List.filled(5000, u8(0)), List.filled(5000, u8(255)), grain: 0) == 255 * 256
   expect loudness(List.filled(5000, i16(-32_768))) == 32_768
 }
 
@@ -43,11 +43,11 @@ test "the largest picture that's read whole has no sample left out" {
   var rng = random.new(1)
   before = List.filled(size, u8(0))
   after = List.filled_by(size, _ => u8(rng.below(256)))
-  expect movement(before, after) == plain_movement(before, after)
+  expect movement(before, after, grain: 0) == plain_movement(before, after)
 }
 
 test "a change to the whole of a large picture is measured exactly" {
-  expect movement(List.filled(1_000_003, u8(9)), List.filled(1_000_003, u8(6))) == 3 * 256
+  expect movement(List.filled(1_000_003, u8(9)), List.filled(1_000_003, u8(6)), grain: 0) == 3 * 256
 }
 
 test "a change to a sixteenth of a 1440p picture is seen" {
@@ -57,7 +57,7 @@ test "a change to a sixteenth of a 1440p picture is seen" {
   for row in 400..760 { after[row * 2560 + 800..row * 2560 + 1440].fill(255) }
 
   exact = 255 * 256 / 32
-  expect exact / 2 < movement(before, after) < exact * 2
+  expect exact / 2 < movement(before, after, grain: 0) < exact * 2
 }
 
 // A pixel has `across` samples in the picture's first plane, and `halves` half samples in all.

@@ -33,6 +33,10 @@ pub data Settings {
   // How long to wait for a calm frame, before settling for a busy one in as long again. A calm
   // frame that has already come in is always waited for.
   patience: Span = 3s,
+
+  // How many levels a still picture's samples may flicker by. A sample's change only counts as
+  // movement by how far it exceeds this.
+  grain: u8 = 4,
 }
 
 // A picture of 8-bit samples, and the sound that goes with it, both in any layout. It's unique so
@@ -86,6 +90,7 @@ fn Tag.activity(self) -> Int { Int(@movement) + @loudness }
 pub type Delay {
   rate: Rate,
   full_margin: Size,  // The delay that was asked for, in ticks.
+  grain: u8,
   holding: Frame,
   pacer: Pacer,
 
@@ -134,6 +139,7 @@ pub type Delay {
   claim every pub method {
     @rate == old @rate
       and @full_margin == old @full_margin
+      and @grain == old @grain
       and @pacer.spacing == old @pacer.spacing
       and @pacer.patience == old @pacer.patience
       and @pacer.calm == old @pacer.calm
@@ -160,7 +166,7 @@ pub fn Delay.new(settings: Settings, take holding: Frame) -> Delay {
   claim result.tags.size == 0 and identical(result.holding, old holding)
   claim result.pacer.spacing == settings.rate.ticks_covering(settings.spacing)
   claim result.pacer.patience == settings.rate.ticks_covering(settings.patience)
-  claim result.pacer.calm == settings.calm
+  claim result.pacer.calm == settings.calm and result.grain == settings.grain
 
   full_margin = Size.of(settings.rate.ticks_covering(settings.delay))
     else panic("the delay is too long to fit in memory")
@@ -173,6 +179,7 @@ pub fn Delay.new(settings: Settings, take holding: Frame) -> Delay {
   Delay {
     rate: settings.rate,
     full_margin,
+    grain: settings.grain,
     holding,
     pacer: Pacer.new(
       settings.rate.ticks_covering(settings.spacing),
@@ -207,7 +214,7 @@ pub fn Delay.receive(edit self, edit frame: Frame) -> Int fails Rejected {
   claim if succeeds {
     newest = old @tags.size
     previous = if newest == 0 { @aired } else { @frames.at(newest - 1) }
-    @tags.at(newest).movement == activity.movement(previous.picture, old frame.picture)
+    @tags.at(newest).movement == activity.movement(previous.picture, old frame.picture, @grain)
       and @tags.at(newest).loudness == activity.loudness(old frame.sound)
   }
 
@@ -224,7 +231,7 @@ pub fn Delay.receive(edit self, edit frame: Frame) -> Int fails Rejected {
 
   var tag = Tag {
     number: @now,
-    movement: activity.movement(@newest_picture(), frame.picture),
+    movement: activity.movement(@newest_picture(), frame.picture, @grain),
     loudness: activity.loudness(frame.sound),
   }
 
