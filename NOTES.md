@@ -11,7 +11,7 @@ None.
 5. If it says that I have so many seconds of protection, I can still dump that many.
 6. After a dump my delay comes back, where the program is stillest and quietest, and never grows past what I chose.
 7. No picture is ever copied.
-8. Silent channels never make a frame seem quieter.
+8. Silent channels never make a frame seem quieter, and changes within my `grain` never count as movement.
 
 ## Other rules
 - Every span, in the settings or in `last`, is rounded up to whole ticks. Protection is rounded down to the microsecond.

@@ -46,7 +46,8 @@ The package has no clock of its own. On each of your ticks, `receive` the frame 
 | `rate` | The frame rate. 29.97 is `Rate { frames: 30_000, seconds: 1001 }`. Each of the two is from 1 to 1,000,000. |
 | `delay` | How late the program runs when its margin is full. |
 | `spacing` | The least time from one repeat to the next. |
-| `calm` (768) | The most that a still, quiet frame's movement and loudness add up to. Movement is the mean change in the picture's 8-bit samples, in 256ths of a level, and loudness is the sound's peak: the largest magnitude of any of its 16-bit samples, or 0 if it has none. So one click makes a frame loud. Raise it for a noisy camera or room. |
+| `calm` (768) | The most that a still, quiet frame's movement and loudness add up to. Movement is the mean of how far each of the picture's 8-bit samples changes beyond `grain`, in 256ths of a level, and loudness is the sound's peak: the largest magnitude of any of its 16-bit samples, or 0 if it has none. So one click makes a frame loud. Raise it for a noisy room. |
+| `grain` (4) | How many levels, from 0 to 255, a sample may change by between frames without counting as movement. So a slow fade can count as still, and a noisier camera needs a higher `grain`. |
 | `patience` (3s) | How long to wait for a calm frame, before settling for a busy one in as long again. A calm frame that has already come in is always waited for. Repeats start when the cut reaches the air. From then on, while frames keep coming and the operator does nothing, each missing frame is won back within `spacing`, twice `patience` and two ticks, plus at most one `delay` spent waiting for such a frame. |
 
 ## What's proved
@@ -62,16 +63,17 @@ These hold for any frames, any frame rate and any order of calls, with each span
 - Once the latest cut or dropout has aired, the whole margin comes back within the time given for `patience`, however busy the program is. That needs a frame on every tick, and no more commands.
 - Each frame is scored as it comes in, from its own sound and the program's picture before it, even if that's dumped later. Going by those scores, the search for a repeat never picks a frame if a calmer one is waiting within both the spacing and what's left of twice `patience`. It picks a calm frame if no calmer one is waiting within the spacing. It picks a busy frame only once its patience has run out, and never while a calm one is waiting.
 - A frame's loudness is just its peak, so silent channels never make it seem quieter. A waiting frame that's muted has a loudness of 0.
+- A picture of any size has no movement if none of its samples changes by more than `grain`.
 - `receive`, `tick`, `output`, `dump` and `mute` never allocate, so they make no new picture. Nor do they change the picture of a frame that's waiting or on air, or the holding one, and `receive` hands back its spare untouched or wiped.
 - No index or sum can fail. It can still panic if the delay is too long to fit in memory or in a Duration, or after 2^56 ticks. Your own code panics if it makes a negative span, a `Rate` that's out of range, or a `Stretch` that runs backward or starts below 0.
 
 The proofs stop at `output`. Ticking on time is up to you, and no command can take back what you've already sent to air.
 
 ## What's only tested
-- The arithmetic of the score for movement. A picture of over 256 KiB is sampled, so a small movement can be missed. Blocks of an eighth of its width and height are tested to be seen, at 16 common resolutions in seven layouts.
+- The score for movement when some sample changes by more than `grain`, and that the others then add nothing to it. A picture of over 256 KiB is sampled, so a small movement can be missed. Blocks of an eighth of its width and height are tested to be seen, at 16 common resolutions in seven layouts.
 - That no picture is copied into a buffer that already exists. The model checks what every spare holds, and test/no_copies.stet checks that a `receive`, each kind of tick, and a dump or a mute, in time or late, typically takes less than half as long as one copy of a 64 MiB picture. It would miss a copy on a rarer path.
 - That a spare is blank or has aired.
-- That repeats land in a program's pauses with the default `calm`, and only on the demo's simulated studio.
+- That repeats land in a program's pauses with the default `calm`, and only on the demo's simulated studio and the shows in tests/show.tests.
 
 tests/rules.tests also runs generated sessions against a plain model, at 23.976, 25, 29.97, 59.94 and generated frame rates, and with spans that aren't whole ticks.
 

@@ -1,6 +1,5 @@
 // Measures how much a repeat of a frame would be noticed. The two measures are scaled so that they
-// can be added: a camera's noise and a quiet room score some hundreds, and a pan or a voice scores
-// thousands.
+// can be added: a quiet room scores some hundreds, and a pan or a voice scores thousands.
 
 // Sums are taken a run at a time, so that they fit in narrow vector lanes.
 const run_size = 256
@@ -9,8 +8,8 @@ const run_size = 256
 // bands, and one run of each is read.
 const band_count = 1024
 
-// Returns the mean difference between two pictures' samples, in 256ths of a level. It's exact for
-// pictures of up to 256 KiB, and an estimate for larger ones.
+// Returns the mean of how far each sample's change exceeds `grain`, in 256ths of a level. It's
+// exact for pictures of up to 256 KiB, and an estimate for larger ones.
 pub simd fn movement(before: [u8], after: [u8], grain: u8) -> u16 {
   require before.size == after.size
 
@@ -25,7 +24,7 @@ pub simd fn movement(before: [u8], after: [u8], grain: u8) -> u16 {
     invariant 0 <= total <= 255 * count
 
     (from, to) = run_in_band(after.size, band)
-    total += difference(before[from..to], after[from..to])
+    total += excess_change(before[from..to], after[from..to], grain)
     count += to - from
   }
 
@@ -56,12 +55,16 @@ pub simd fn loudness(sound: [i16]) -> u16 {
   peak
 }
 
-inline fn difference(before: [u8], after: [u8]) -> u32 {
+inline fn excess_change(before: [u8], after: [u8], grain: u8) -> u16 {
   require before.size == after.size, after.size <= run_size
 
   claim result <= 255 * after.size
 
-  var total: u32 = 0
-  for i in 0..after.size { total += u32((i32(before[i]) - i32(after[i])).abs()) }
+  var total: u16 = 0
+  for i in 0..after.size {
+    change = max(before[i], after[i]) - min(before[i], after[i])
+    total += change.saturating_sub(grain)
+  }
+
   total
 }

@@ -27,7 +27,8 @@ pub data Settings {
   spacing: Span,  // The least time from one repeat to the next.
 
   // A frame is calm if its movement and loudness add up to no more than this. Movement is the mean
-  // change in the picture's samples, in 256ths of a level. Loudness is the sound's peak.
+  // change in the picture's samples beyond `grain`, in 256ths of a level. Loudness is the sound's
+  // peak.
   calm: Size = 768,
 
   // How long to wait for a calm frame, before settling for a busy one in as long again. A calm

@@ -7,7 +7,7 @@ fn marked(mark: u8) -> Frame { Frame { picture: [mark, mark], sound: [i16(mark) 
 
 // By default no marked frame is calm enough to be repeated.
 fn delay_of(delay: Span, calm: Size = 0) -> Delay {
-  settings = Settings { rate: ten_a_second, delay, spacing: 300ms, calm, patience: 1h }
+  settings = Settings { rate: ten_a_second, delay, spacing: 300ms, calm, patience: 1h, grain: 0 }
   Delay.new(settings, marked(holding_mark))
 }
 
@@ -236,7 +236,7 @@ test "after a dump, spaced repeats restore the delay, and then stop" {
 }
 
 test "a frame is repeated only once, even with no spacing" {
-  settings = Settings { rate: ten_a_second, delay: 300ms, spacing: 0s, patience: 0s }
+  settings = Settings { rate: ten_a_second, delay: 300ms, spacing: 0s, patience: 0s, grain: 0 }
   var delay = Delay.new(settings, marked(holding_mark))
   expect delay.play(4) == "H H H 0"
   _ = delay.dump(delay.last(300ms))
@@ -339,6 +339,12 @@ test "over a still picture, a click of 768 is calm, and one of 769 is busy" {
   var frame = Frame { picture: [100], sound: List.filled(1920, i16(0)) }
   frame.sound[each(0, 1000, 1919)] = i16(click)
   expect counts_as_calm([100], frame) == is_calm
+}
+
+test "in silence, a picture that changes by 7 is calm, and one that changes by 8 is busy" {
+  (level, is_calm) = each((107, true), (93, true), (108, false), (92, false))
+  frame = Frame { picture: List.filled(4, u8(level)), sound: [0] }
+  expect counts_as_calm([100, 100, 100, 100], frame) == is_calm
 }
 
 // Returns a delay of seven seconds at 25 frames a second, whose margin is full.

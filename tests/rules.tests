@@ -18,7 +18,7 @@ type Few = Int where 0 <= it <= 9
 type Fit = longest | middle | shortest
 
 // The model counts in ticks, and the delay is given spans.
-data Setup { rate: Rate, fit: Fit, delay: Few, spacing: Few, patience: Few }
+data Setup { rate: Rate, fit: Fit, delay: Few, spacing: Few, patience: Few, grain: u8 }
 
 fn Setup.time_of(self, ticks: Int) -> Duration {
   ticks * @rate.seconds * 1_000_000 / @rate.frames * 1us
@@ -82,7 +82,8 @@ fn Model.movement_to(self, picture: [u8]) -> Int {
   previous = @waiting.last() else @aired.last()
   var total = 0
   for at, sample in picture {
-    total += (Int(sample) - (previous.map(shot => Int(shot.picture[at])) else 0)).abs()
+    change = (Int(sample) - (previous.map(shot => Int(shot.picture[at])) else 0)).abs()
+    if change > @setup.grain { total += change - @setup.grain }
   }
 
   total * 256 / picture.size
@@ -160,6 +161,7 @@ fn Session.new(setup: Setup) -> Session {
     delay: setup.span_for(setup.delay),
     spacing: setup.span_for(setup.spacing),
     patience: setup.span_for(setup.patience),
+    grain: setup.grain,
   }
 
   Session {
@@ -277,7 +279,7 @@ test "any session keeps the rules" (setup: Setup, steps: List<Step>, slope: u8) 
 
 test "so does a long one, in which the rings go round many times" {
   (rate, fit) = each((Standard.pal.rate(), Fit.longest), (Standard.ntsc.rate(), Fit.shortest))
-  setup = Setup { rate, fit, delay: 9, spacing: each(0, 4), patience: each(0, 3) }
+  setup = Setup { rate, fit, delay: 9, spacing: each(0, 4), patience: each(0, 3), grain: 4 }
   var session = Session.new(setup)
   var rng = random.new(7)
   for _ in 0..600 {
