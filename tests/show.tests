@@ -61,3 +61,15 @@ test "a grainy picture gets the same repeats as a clean one" {
 
   expect repeats == plain_repeats()
 }
+
+test "short pauses get most of the repeats, and don't hold up the pace" {
+  set_time_limit(120s)
+
+  // The cut has aired after 350 ticks, the pace is 157 ticks for each frame, and the delay is 175.
+  repeats = run_show(350 + 75 * 157 + 175, number => Frame {
+    picture: still,
+    sound: [if number % 175 >= 172 { 0 } else { 5000 }],
+  })
+
+  expect repeats.count(repeat => repeat.number % 175 >= 172) >= 60
+}
