@@ -323,22 +323,19 @@ fn margin_comes_back(edit delay: Delay, program: [Frame]) -> Bool fails Rejected
   delay.tags.size >= min(delay.full_margin, start + ticks / ticks_each)
 }
 
-// Those ticks add no more than one `delay` for each missing frame.
-fn margin_comes_back_in_the_end(edit delay: Delay, program: [Frame]) -> Bool fails Rejected {
+// However the pauses fall, those ticks cost no more than one `delay` in all. That holds from any
+// tick after the cut has aired, and for any number of the missing frames.
+fn margin_keeps_pace(edit delay: Delay, program: [Frame]) -> Bool fails Rejected {
   require delay.is_unbroken()
 
   claim if succeeds { result }
 
   start = delay.tags.size
-  ticks_each = delay.pacer.spacing + 2 * delay.pacer.patience + 2 + delay.full_margin
-  for ticks, shot in program {
-    invariant delay.tags.size == delay.full_margin
-      or ticks + delay.longest_wait() < (delay.tags.size - start + 1) * ticks_each
+  ticks_each = delay.pacer.spacing + 2 * delay.pacer.patience + 2
+  for shot in program { _ = delay.pass_through(shot) }
 
-    _ = delay.pass_through(shot)
-  }
-
-  delay.tags.size >= min(delay.full_margin, start + program.size / ticks_each)
+  due = max(program.size - delay.full_margin, 0) / ticks_each
+  delay.tags.size >= min(delay.full_margin, start + due)
 }
 
 // Runs one tick with a frame, which either wins a frame back or gets closer to it. It returns

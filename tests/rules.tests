@@ -60,6 +60,9 @@ fn silence(edit shots: List<Shot>, numbers: Set<Int>) {
 
 const holding = Shot { number: -1, picture: [1, 2, 3], sound: [4] }
 
+// A tick that the pace is promised from, and how many frames were waiting as it began.
+data Start { tick: Int, margin: Int }
+
 type Model {
   setup: Setup,
   now: Int = 0,
@@ -71,6 +74,15 @@ type Model {
   dumped: Set<Int> = Set(),
   missed: Set<Int> = Set(),  // The frames that had already aired when a command named them.
   repeats: List<Int> = [],   // The ticks that they went out on.
+  starts: List<Start> = [],
+}
+
+// Whether it would break the promised pace to have only this margin as this tick begins.
+fn Model.is_overdue(self, tick: Int, margin: Int) -> Bool {
+  Setup { delay, spacing, patience, .. } = @setup
+  margin < delay and @starts.any(start => {
+    tick - start.tick >= (margin + 1 - start.margin) * (spacing + 2 * patience + 2) + delay
+  })
 }
 
 // Whether the frame that aired last is busy, and a calm one is on its way.
@@ -90,6 +102,13 @@ fn Model.movement_to(self, picture: [u8]) -> Int {
 }
 
 fn Model.check_tick(edit self, output: Output) {
+  // The pace is promised from each tick that has a frame, once any cut or dropout has aired.
+  if @waiting.first() is some(next) and next.number + @waiting.size == @now + 1 {
+    @starts.push(Start { tick: @now, margin: @waiting.size - 1 })
+  } else {
+    @starts.clear()
+  }
+
   match output.source {
     :fresh(number) => {
       shot = @waiting.remove(0)
@@ -119,6 +138,7 @@ fn Model.check_tick(edit self, output: Output) {
   @source = output.source
   @now += 1
   @has_input = false
+  expect not @is_overdue(@now, @waiting.size)
 }
 
 fn Model.check_command(edit self, stretch: Stretch, caught: Caught, is_dump: Bool) {
@@ -127,6 +147,7 @@ fn Model.check_command(edit self, stretch: Stretch, caught: Caught, is_dump: Boo
   is_late = numbers.size > 0 and @aired.any(shot => shot.number >= stretch.from)
   expect caught == if is_late { :late(count) } else { :in_time(count) }
 
+  @starts.clear()
   @missed.extend(@aired.map(shot => shot.number).filter(number => numbers.has(number)))
   if is_dump { @dumped.add_all(numbers) }
   @waiting.retain(shot => not @dumped.has(shot.number))
@@ -234,7 +255,7 @@ fn Session.take_step(edit self, step: Step) {
   @model.check_output(@delay.output())
 }
 
-// However busy the program is, each missing frame comes back within both of the README's bounds.
+// Apart from the ticks spent waiting for a calm frame, the margin comes back at the full pace.
 fn Session.recover(edit self, level: fn(Int) -> u8) {
   Setup { delay, spacing, patience, .. } = @model.setup
   @tick()
@@ -247,7 +268,7 @@ fn Session.recover(edit self, level: fn(Int) -> u8) {
 
   missing = delay - @model.waiting.size
   var ticks_left = missing * (spacing + 2 * patience + 2)
-  for tick in 0..ticks_left + missing * delay {
+  for tick in 0..ticks_left + delay {
     if ticks_left == 0 { break }
     @receive(level(tick))
     if not @model.should_wait_for_calm() { ticks_left -= 1 }
@@ -294,4 +315,26 @@ test "so does a long one, in which the rings go round many times" {
   expect session.model.repeats.size > 50
   session.recover(tick => u8.wrap(-tick))
   session.drain()
+}
+
+test "so does one whose short pauses come too seldom to keep the pace" {
+  set_time_limit(120s)
+  (delay, spacing, patience) = each((9, 0, 0), (9, 1, 1), (9, 4, 0), (9, 2, 2), (4, 0, 0))
+  setup = Setup { rate: Standard.pal.rate(), fit: :longest, delay, spacing, patience, grain: 4 }
+  (talk, pause) = (u8(77), u8(76))  // Their sounds fall on either side of `calm`.
+  var session = Session.new(setup)
+  var rng = random.new(each(u64(1), 2, 3))
+  for _ in 0..200 {
+    session.take_step(match rng.below(30) {
+      _ if session.model.waiting.size > delay => :dump_last(rng.below(10))
+      0 => :gap
+      1 => :mute(rng.below(10), rng.below(2))
+      else => :frames(rng.below(10), talk)
+    })
+
+    session.take_step(:frames(rng.below(10), talk))
+    session.take_step(:frames(1, pause))
+  }
+
+  expect session.model.repeats.size > 50
 }
