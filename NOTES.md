@@ -12,12 +12,16 @@ None.
 6. After a dump my delay comes back, where the program is stillest and quietest, and never grows past what I chose.
 7. No picture is ever copied.
 8. Silent channels never make a frame seem quieter, and changes within my `grain` never count as movement.
+9. However the pauses fall, my delay comes back at the promised pace, at most one `delay` behind it.
+10. No busy frame is repeated while a calm one is waiting, unless that pace needs it.
 
 ## Other rules
 - Every span, in the settings or in `last`, is rounded up to whole ticks. Protection is rounded down to the microsecond.
 - Between `receive` and `tick`, the new frame is already waiting: it can be dumped or muted, and it counts as protection.
 - A frame is repeated at most once, straight after it airs, and not at all if a dump or a mute names it in between. A repeat carries its frame's own sound.
 - A calm frame gives way to a calmer one within the spacing, so a pause that fades steadily gets one repeat, at its end.
+- If the first calm frame that's waiting would air too late for the pace, the search doesn't hold on until the last tick that it could. It takes the calmest busy frame that its patience finds.
+- Every dump or mute that's accepted, even of an empty stretch, starts the pace afresh, with a whole `delay` to spend on waiting. So does a tick with no frame.
 - Repeats only happen on ticks when a frame comes in, so a program that has ended drains without any. They also make up for frames that never came.
 - If a dump between `receive` and `tick` leaves nothing waiting, that one tick airs the holding frame, or a repeat if the search picks one. Such a repeat wins nothing back, and still counts for the spacing.
 - After a dump of everything, or a dropout that empties the delay, the program goes out live, and the margin is rebuilt by repeats.

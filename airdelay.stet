@@ -32,7 +32,8 @@ pub data Settings {
   calm: Size = 768,
 
   // How long to wait for a calm frame, before settling for a busy one in as long again. A calm
-  // frame that has already come in is always waited for.
+  // frame that has already come in is waited for even then, unless that would put the recovery more
+  // than one `delay` behind its pace, which is `spacing`, twice this and two ticks for each frame.
   patience: Span = 3s,
 
   // How many levels a still picture's samples may flicker by. A sample's change only counts as
@@ -107,6 +108,9 @@ pub type Delay {
 
   now: Size = 0,            // The tick that goes out next.
   has_input: Bool = false,  // Whether a frame has come in on that tick.
+
+  // How many ticks the recovery is behind its pace, counting from whichever tick makes that most.
+  lag: Int = 0,
 }
   claim @frames.size == @tags.size
   claim @frames.capacity() == @full_margin + 1 and @tags.capacity() == @full_margin + 1
@@ -135,6 +139,9 @@ pub type Delay {
   claim if @source is :fresh(number) | :repeat(number) { number == @aired_tag.number }
   claim if @can_repeat { @source is :fresh(_) }
   claim if @pacer.last_repeat is some(tick) { tick < @next_number() }
+
+  // A search that waits for no more calm frames ends in time to keep the pace.
+  claim 0 <= @lag <= @now and @longest_search() <= @time_left()
 
   // What was set up stays as it was.
   claim every pub method {
@@ -288,17 +295,32 @@ pub fn Delay.tick(edit self) {
   claim if @source is :fresh(_) { identical(@aired_tag, (old self).tags.at(0)) }
   claim if @source is :repeat(_) { (old self).is_worth_repeating() }
 
-  // However long the search has taken, no busy frame is repeated while a calm one is waiting.
-  claim if @source is :repeat(_) and not @is_calm(@aired_tag) { not @has_calm_waiting() }
+  // No busy frame is repeated while there's time to wait for a calm one that has come in.
+  claim if @source is :repeat(_) and not @is_calm(@aired_tag) { not (old self).has_calm_in_reach() }
 
   // Nor is a calm moment wasted.
   claim if (old self).is_calm_chance() { @source is :repeat(_) }
 
-  @source = if @choose_repeat() { :repeat(@aired_tag.number) } else { @next_source() }
+  next = @next_source()
+  is_recovering = @is_recovering()
+  is_repeat = @may_repeat()
+    and @pacer.offer(
+      @now,
+      @aired_tag.activity(),
+      @tags.size,
+      @time_left(),
+      index => @tags.at(index).activity(),
+    )
+
+  @source = if is_repeat { :repeat(@aired_tag.number) } else { next }
   if @source is :fresh(_) {
     @frames.pop(edit @aired)
     @tags.pop(edit @aired_tag)
   }
+
+  // The pace is promised from every tick, so getting ahead of it saves nothing up for later.
+  earned = if @source is :fresh(_) { 0 } else { @pacer.pace() }
+  @lag = if is_recovering { max(@lag + 1 - earned, 0) } else { 0 }
 
   @can_repeat = @source is :fresh(_)
   @has_input = false
@@ -346,6 +368,7 @@ pub fn Delay.dump(edit self, stretch: Stretch) -> Caught fails NotReceived {
   claim never frees
   claim fails == (stretch.to > old @next_number())
   claim if fails { identical(self, old self) } else { result.is_right(old self, stretch) }
+  claim if succeeds { @lag == 0 }
   claim if succeeds {
     every i in 0..@tags.size { not stretch.has(@number_at(i)) }
   }
@@ -363,6 +386,7 @@ pub fn Delay.dump(edit self, stretch: Stretch) -> Caught fails NotReceived {
   }
 
   (from, to) = @locate(stretch)
+  @lag = 0  // The pace is only promised from the latest command.
   @frames.remove_range(from, to)
   @tags.remove_range(from, to)
 
@@ -396,6 +420,7 @@ pub fn Delay.mute(edit self, stretch: Stretch) -> Caught fails NotReceived {
   claim never frees
   claim fails == (stretch.to > old @next_number())
   claim if fails { identical(self, old self) } else { result.is_right(old self, stretch) }
+  claim if succeeds { @lag == 0 }
   claim @tags.size == old @tags.size
 
   claim if succeeds {
@@ -415,6 +440,7 @@ pub fn Delay.mute(edit self, stretch: Stretch) -> Caught fails NotReceived {
   }
 
   (from, to) = @locate(stretch)
+  @lag = 0  // The pace is only promised from the latest command.
   for index in from..to {
     invariant every i in 0..@tags.size {
       if from <= i < index { @holds_muted(i, old self) } else { @holds_same(i, old self, i) }
@@ -447,16 +473,25 @@ pub fn Delay.mute(edit self, stretch: Stretch) -> Caught fails NotReceived {
   @caught(stretch, to - from)
 }
 
-fn Delay.choose_repeat(edit self) -> Bool {
+fn Delay.may_repeat(self) -> Bool {
   // A repeat only wins time back if a frame comes in meanwhile, so a program that has ended drains
   // without any.
   if not @has_input or not @can_repeat { return false }
 
   // A repeat makes every waiting frame a tick later. The ones from before a cut may be as late as
   // the delay allows already, even though few are waiting.
-  if @tags.size > 0 and @now - @number_at(0) >= @full_margin { return false }
-  @pacer.offer(@now, @aired_tag.activity(), @tags.size, index => @tags.at(index).activity())
+  @tags.size == 0 or @now - @number_at(0) < @full_margin
 }
+
+// Whether the pace is promised on this tick. It is if the margin is short, and every frame from the
+// oldest that's waiting to this tick's own is there.
+fn Delay.is_recovering(self) -> Bool {
+  0 < @tags.size <= @full_margin and @number_at(0) + @tags.size == @now + 1
+}
+
+// Returns how many ticks can go by without a repeat, before the next frame would be won back more
+// than one `delay` behind the pace.
+fn Delay.time_left(self) -> Int { @pacer.pace() + @full_margin - 1 - @lag }
 
 fn Delay.next_source(self) -> Source {
   if @tags.size == 0 { return :holding }
@@ -534,8 +569,14 @@ spec fn Caught.is_right(self, delay: Delay, stretch: Stretch) -> Bool {
 
 spec fn Delay.is_calm(self, tag: Tag) -> Bool { tag.movement + tag.loudness <= @pacer.calm }
 
-spec fn Delay.has_calm_waiting(self) -> Bool {
-  any i in 0..@tags.size { @is_calm(@tags.at(i)) }
+spec fn Delay.has_calm_in_reach(self) -> Bool {
+  any i in 0..min(@tags.size, @time_left()) { @is_calm(@tags.at(i)) }
+}
+
+// The most ticks that can go by before the search has no chances left.
+spec fn Delay.longest_search(self) -> Int {
+  rest = if @pacer.last_repeat is some(last) { last + @pacer.spacing - @now } else { 0 }
+  max(rest, Int(not @can_repeat)) + @pacer.chances_left()
 }
 
 // Whether a repeat is wanted and allowed, and the frame that aired last is calm, with none calmer

@@ -2,7 +2,8 @@
 //
 // A search starts once the spacing since the last repeat has passed. For `patience` frames, only a
 // calm one will do. Some programs are never calm, so after that the search settles for the calmest
-// that it can find in as many frames again, unless a calm one has come in by then.
+// that it can find in as many frames again, unless there's time to wait for a calm one that has
+// come in by then.
 
 // A count of ticks, which is never more than a Duration's count of microseconds.
 type Ticks = Int where 0 <= it <= 1 << 60
@@ -26,12 +27,14 @@ pub fn Pacer.new(spacing: Ticks, patience: Ticks, calm: Int) -> Pacer {
 }
 
 // Offers a frame for a repeat on the tick `now`, and returns whether to repeat it. `upcoming` gives
-// the activity of each of the `waiting` frames that will follow it.
+// the activity of each of the `waiting` frames that will follow it. The search only outlasts its
+// patience for a calm frame among the first `time_left` of those.
 pub fn Pacer.offer(
   edit self,
   now: Size,
   activity: Int,
   waiting: Size,
+  time_left: Int,
   upcoming: pure fn(Int) -> Int,
 ) -> Bool {
   // No frame is repeated if that would rule out a calmer one that's in sight.
@@ -46,8 +49,10 @@ pub fn Pacer.offer(
     old @passed >= @patience and every i in 0..in_sight { activity <= upcoming(i) }
   }
 
+  spec in_reach = min(waiting, time_left)
+
   claim if result and activity > @calm {
-    every i in 0..waiting { upcoming(i) > @calm }
+    every i in 0..in_reach { upcoming(i) > @calm }
   }
 
   // A calm frame is taken, unless there's a calmer one within the spacing.
@@ -60,7 +65,7 @@ pub fn Pacer.offer(
   claim if (old self).is_rested(now) and not result {
     @chances_left() == max((old self).chances_left() - 1, 0)
       and ((old self).chances_left() > 0
-        or (activity > @calm and any i in 0..waiting { upcoming(i) <= @calm }))
+        or (activity > @calm and any i in 0..in_reach { upcoming(i) <= @calm }))
   }
 
   // No patience is spent until the spacing has passed.
@@ -68,7 +73,7 @@ pub fn Pacer.offer(
 
   if not @is_rested(now) { return false }
 
-  is_chosen = @is_best_chance(activity, waiting, upcoming)
+  is_chosen = @is_best_chance(activity, waiting, time_left, upcoming)
   if is_chosen {
     @last_repeat = now
     @passed = 0
@@ -89,7 +94,16 @@ pub fn Pacer.is_rested(self, now: Size) -> Bool {
 // Returns how many more frames this search may pass over, unless it's waiting for a calm one.
 pub fn Pacer.chances_left(self) -> Int { 2 * @patience - @passed }
 
-fn Pacer.is_best_chance(self, activity: Int, waiting: Size, upcoming: pure fn(Int) -> Int) -> Bool {
+// Returns the promised pace of recovery, in ticks for each missing frame.
+pub fn Pacer.pace(self) -> Int { @spacing + 2 * @patience + 2 }
+
+fn Pacer.is_best_chance(
+  self,
+  activity: Int,
+  waiting: Size,
+  time_left: Int,
+  upcoming: pure fn(Int) -> Int,
+) -> Bool {
   in_sight = min(waiting, @chances_left())
 
   // A calm frame only gives way to a calmer one within the spacing.
@@ -99,8 +113,8 @@ fn Pacer.is_best_chance(self, activity: Int, waiting: Size, upcoming: pure fn(In
 
   if @passed < @patience { return false }
 
-  // A calm frame that has already come in is worth the wait, however little patience is left.
-  if not is_lowest(@calm + 1, waiting, upcoming) { return false }
+  // A calm frame that will air in time is worth the wait, however little patience is left.
+  if not is_lowest(@calm + 1, min(waiting, time_left), upcoming) { return false }
 
   // After a large dump there's little to look ahead at, so the frames behind have to stand in for
   // the ones that haven't come in.

@@ -1,12 +1,18 @@
 const calm = 10
 
 // Offers each frame of a program in turn, and returns the positions of those that are repeated.
-// `sight` is how many frames are waiting.
-fn repeats(program: [Int], spacing: Int, patience: Int, sight: Int) -> List<Int> {
+// `sight` is how many frames are waiting, and `due` is the last position that keeps the pace.
+fn repeats(program: [Int], spacing: Int, patience: Int, sight: Int, due: Int = 99) -> List<Int> {
   var pacer = Pacer.new(spacing, patience, calm), chosen = List<Int>()
   for at, activity in program {
     waiting = min(sight, program.size - at - 1)
-    if pacer.offer(at + chosen.size, activity, waiting, index => program[at + 1 + index]) {
+    if pacer.offer(
+      at + chosen.size,
+      activity,
+      waiting,
+      due - at,
+      index => program[at + 1 + index],
+    ) {
       chosen.push(at)
     }
   }
@@ -36,6 +42,12 @@ test "a search outlasts its patience for a calm frame, but only one that has com
   program = [50, 50, 50, 50, 50, 50, calm, 50]
   expect repeats(program, spacing: 9, patience: 1, sight: 5) == [6]
   expect repeats(program, spacing: 9, patience: 1, sight: 4) == [1]
+}
+
+test "if a calm frame would air too late, a search settles for the calmest that it has left" {
+  program = [50, 50, 60, 40, 70, 70, calm, 50]
+  expect repeats(program, spacing: 9, patience: 2, sight: 9, due: 6) == [6]
+  expect repeats(program, spacing: 9, patience: 2, sight: 9, due: 5) == [3]
 }
 
 test "with nothing in sight, it settles for a frame that's as calm as any that it passed" {

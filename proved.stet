@@ -332,10 +332,49 @@ fn margin_keeps_pace(edit delay: Delay, program: [Frame]) -> Bool fails Rejected
 
   start = delay.tags.size
   ticks_each = delay.pacer.spacing + 2 * delay.pacer.patience + 2
-  for shot in program { _ = delay.pass_through(shot) }
+  for ticks, shot in program {
+    invariant delay.tags.size == delay.full_margin
+      or ticks - (delay.tags.size - start) * ticks_each <= delay.lag
+
+    _ = delay.pass_through(shot)
+  }
 
   due = max(program.size - delay.full_margin, 0) / ticks_each
   delay.tags.size >= min(delay.full_margin, start + due)
+}
+
+// A busy frame is only repeated while a calm one is waiting if the pace would be broken by the time
+// that the calm one had aired. `due` is the earliest that the next frame has been promised for, by
+// any tick since the latest command, cut or dropout.
+fn stutters_needlessly(settings: Settings, take holding: Frame, calls: [Call]) -> Bool {
+  claim not result
+
+  var delay = Delay.new(settings, holding)
+  ticks_each = delay.pacer.spacing + 2 * delay.pacer.patience + 2
+  var due = ticks_each + delay.full_margin
+  for call in calls {
+    invariant ticks_each == delay.pacer.pace() and due == delay.now + delay.time_left() + 1
+
+    waiting = delay.tags.size
+    calm_at = delay.count_before_calm()
+    should_wait = delay.aired_tag.activity() > delay.pacer.calm
+      and calm_at < waiting
+      and delay.now + calm_at + 1 < due
+
+    keeps_promises = match call {
+      :receive(_, _) => true
+      :dump(stretch) | :mute(stretch) => stretch.to > delay.next_number()  // It will be refused.
+      :tick => 0 < waiting <= delay.full_margin and delay.number_at(0) + waiting > delay.now
+    }
+
+    if delay.make_call(call) is some(:repeat(_)) and should_wait { return true }
+
+    from_now = delay.now + ticks_each + delay.full_margin
+    if call is :tick and delay.tags.size == waiting { due += ticks_each }
+    due = if keeps_promises { min(due, from_now) } else { from_now }
+  }
+
+  false
 }
 
 // Runs one tick with a frame, which either wins a frame back or gets closer to it. It returns
@@ -346,7 +385,10 @@ fn Delay.pass_through(edit self, shot: Frame) -> Bool fails Rejected {
   claim if succeeds { @is_unbroken() and @tags.size >= old @tags.size }
   claim if succeeds and @tags.size == old @tags.size and @tags.size < @full_margin {
     @longest_search() <= (old self).longest_search() - Int(not result)
-      and @longest_wait() < (old self).longest_wait()
+  }
+
+  claim if succeeds and @tags.size < @full_margin {
+    @lag >= old @lag + 1 - (@tags.size - old @tags.size) * @pacer.pace()
   }
 
   var frame = Frame { picture: shot.picture, sound: shot.sound }
@@ -371,16 +413,4 @@ fn Delay.count_before_calm(self) -> Size {
   }
 
   @tags.size
-}
-
-// The most ticks that can go by before the search has no chances left.
-spec fn Delay.longest_search(self) -> Int {
-  rest = if @pacer.last_repeat is some(last) { last + @pacer.spacing - @now } else { 0 }
-  max(rest, Int(not @can_repeat)) + @pacer.chances_left()
-}
-
-// The most ticks that can go by before the next repeat, while the margin is short.
-spec fn Delay.longest_wait(self) -> Int {
-  if @longest_search() > 0 { return @longest_search() + @full_margin }
-  if @is_calm(@aired_tag) { 0 } else { @count_before_calm() + 1 }
 }

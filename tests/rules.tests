@@ -86,7 +86,7 @@ fn Model.is_overdue(self, tick: Int, margin: Int) -> Bool {
 }
 
 // Whether the frame that aired last is busy, and a calm one is on its way.
-fn Model.should_wait_for_calm(self) -> Bool {
+fn Model.may_wait_for_calm(self) -> Bool {
   @aired.last() is some(last) and not last.is_calm() and @waiting.any(shot => shot.is_calm())
 }
 
@@ -122,7 +122,11 @@ fn Model.check_tick(edit self, output: Output) {
       shot = @aired[@aired.size - 1]
       expect number == shot.number and shot.is_shown_by(output) and not @missed.has(number)
       expect @source == :fresh(number) and @has_input
-      expect not @should_wait_for_calm()
+      if not shot.is_calm() and @waiting.find_where(next => next.is_calm()) is some(at) {
+        // Waiting until that calm frame had aired would have broken the pace.
+        expect @is_overdue(@now + at + 1, @waiting.size - 1)
+      }
+
       expect @repeats.all(tick => @now - tick >= @setup.spacing)
       @repeats.push(@now)
     }
@@ -271,7 +275,7 @@ fn Session.recover(edit self, level: fn(Int) -> u8) {
   for tick in 0..ticks_left + delay {
     if ticks_left == 0 { break }
     @receive(level(tick))
-    if not @model.should_wait_for_calm() { ticks_left -= 1 }
+    if not @model.may_wait_for_calm() { ticks_left -= 1 }
     @tick()
   }
 
