@@ -46,7 +46,7 @@ The package has no clock of its own. On each of your ticks, `receive` the frame 
 | `rate` | The frame rate. 29.97 is `Rate { frames: 30_000, seconds: 1001 }`. Each of the two is from 1 to 1,000,000. |
 | `delay` | How late the program runs when its margin is full. |
 | `spacing` | The least time from one repeat to the next. |
-| `calm` (768) | The most that a still, quiet frame's movement and loudness add up to. Movement is the mean of how far each of the picture's 8-bit samples changes beyond `grain`, in 256ths of a level, and loudness is the sound's peak: the largest magnitude of any of its 16-bit samples, or 0 if it has none. So one click makes a frame loud. Raise it for a noisy room. |
+| `calm` (768) | The most that a still, quiet frame's movement and loudness add up to. Movement is the mean of how far each of the picture's 8-bit samples changes beyond `grain`, in 256ths of a level, and loudness is the sound's peak: the largest magnitude of any of its 16-bit samples, or 0 if it has none. So one click makes a frame loud. Raise `calm` for a noisy room. |
 | `grain` (4) | How many levels, from 0 to 255, a sample may change by between frames without counting as movement. So a slow fade can count as still, and a noisier camera needs a higher `grain`. |
 | `patience` (3s) | How long to wait for a calm frame, before settling for a busy one in as long again. A calm frame that has already come in is waited for even then, if the pace allows. |
 
@@ -62,7 +62,7 @@ These hold for any frames, any frame rate and any order of calls, with each span
 - Repeats never come closer together than the spacing. A frame is repeated at most once, on the tick after it first airs.
 - The protection that's reported is all that's waiting. `dump(last(protection()))` is in time, catches that much and leaves nothing, for any delay of under 36,000 years.
 - `last` reaches just as far back as is said above, and a dump or a mute reports just how many of its stretch's frames were waiting.
-- From any tick after the latest cut or dropout has aired, the margin comes back at that pace, and at most one `delay` behind it, however busy the program is and however its pauses fall. Only waiting for a calm frame puts it behind. That needs a frame on every tick, and no more commands.
+- From any tick after the latest cut or dropout has aired, the margin comes back at the pace of recovery, and at most one `delay` behind it, however busy the program is and however its pauses fall. Only waiting for a calm frame puts it behind. That needs a frame on every tick, and no more commands.
 - Each frame is scored as it comes in, from its own sound and the program's picture before it, even if that's dumped later. Going by those scores, the search for a repeat never picks a frame if a calmer one is waiting within both the spacing and what's left of twice `patience`. It picks a calm frame if no calmer one is waiting within the spacing. It picks a busy frame only once its patience has run out, and never while a calm one is waiting, unless waiting until that had aired would put the recovery more than one `delay` behind its pace.
 - A frame's loudness is just its peak, so silent channels never make it seem quieter. A waiting frame that's muted has a loudness of 0.
 - A picture of any size has no movement if none of its samples changes by more than `grain`.
