@@ -9,11 +9,14 @@ None.
 3. One frame goes out on every tick, even if it has to be the holding picture.
 4. Repeats never come closer together than the spacing that I chose.
 5. If it says that I have so many seconds of protection, I can still dump that many.
-6. After a dump my delay comes back, where the program is stillest and quietest, and never grows past what I chose.
+6. After a dump my delay comes back, and never grows past what I chose. What no cover wins comes back where the program is stillest and quietest.
 7. No picture is ever copied.
 8. Silent channels never make a frame seem quieter, and changes within my `grain` never count as movement.
 9. However the pauses fall, my delay comes back at the promised pace, at most one `delay` behind it.
 10. No busy frame is repeated while a calm one is waiting, unless that pace needs it.
+11. No frame airs until I've had my `floor` to dump it, or my whole `delay` during a rebuild.
+12. A cover lasts just as long as my `floor`, my `dwell` and my rebuild need, and no longer.
+13. If I give no more commands, the program is back exactly when the countdown said.
 
 ## Other rules
 - Every span, in the settings or in `last`, is rounded up to whole ticks. Protection is rounded down to the microsecond.
@@ -21,10 +24,12 @@ None.
 - A frame is repeated at most once, straight after it airs, and not at all if a dump or a mute names it in between. A repeat carries its frame's own sound.
 - A calm frame gives way to a calmer one within the spacing, so a pause that fades steadily gets one repeat, at its end.
 - If the first calm frame that's waiting would air too late for the pace, the search doesn't hold on until the last tick that it could. It takes the calmest busy frame that its patience finds.
-- Every dump or mute that's accepted, even of an empty stretch, starts the pace afresh, with a whole `delay` to spend on waiting. So does a tick with no frame.
+- Every dump or mute that's accepted, even of an empty stretch, starts the pace afresh, with a whole `delay` to spend on waiting. So does a tick with no frame. `rebuild` and `resume` don't.
 - Repeats only happen on ticks when a frame comes in, so a program that has ended drains without any. They also make up for frames that never came.
-- If a dump between `receive` and `tick` leaves nothing waiting, that one tick airs the holding frame, or a repeat if the search picks one. Such a repeat wins nothing back, and still counts for the spacing.
-- After a dump of everything, or a dropout that empties the delay, the program goes out live, and the margin is rebuilt by repeats.
+- If a dump between `receive` and `tick` leaves nothing waiting, that one tick airs the holding frame, or a repeat if the search picks one. Such a repeat wins nothing back, and still counts for the spacing. That's so even with a `floor` or in a rebuild, since a tick with nothing waiting starts no cover. The repeat doesn't count toward the `dwell`.
+- After a dump of everything, or a dropout that empties the delay, the program goes out live only with a `floor` of 0, no rebuild and no cover under way.
+- A frame that's received before `rebuild`, even on the same tick, doesn't end that rebuild.
+- Covers and rebuilds go by what each tick chose. If a late dump puts the holding frame in a frame's place, that tick doesn't count toward the `dwell`, and the frame still ends its cover or rebuild. There's a countdown then if a frame is waiting, which is 0 unless the next tick will start a cover.
 - A late dump or mute still acts on the part of its stretch that's waiting, and on the frame that the latest tick chose: `output` then gives the holding frame, or silence. That frame isn't counted as caught, since it may have aired.
 - A frame's movement is measured as it comes in, from the newest waiting picture, or with none waiting from the frame that aired last. It's never measured from the holding picture. The very first is measured from zeros.
 - Neither a dump nor a mute can be undone. A muted frame counts as quiet when repeats are chosen.
