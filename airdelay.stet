@@ -1,6 +1,6 @@
 // A broadcast safety delay. It holds a live program's pictures and sound for a few seconds, so that
 // an operator can dump or mute a stretch before it airs. After a dump, it wins the time back by
-// repeating frames that are still and quiet.
+// repeating frames that are still and quiet. If too little is left, it covers with a holding frame.
 //
 // On each tick of the station's clock, pass the frame that came in to `receive`, call `tick`, and
 // air the `output`. Ticks are counted from 0, and a frame's number is the tick that it came in on.
@@ -39,6 +39,10 @@ pub data Settings {
   // How many levels a still picture's samples may flicker by. A sample's change only counts as
   // movement by how far it exceeds this.
   grain: u8 = 4,
+
+  // No frame airs sooner than this after it came in, and the holding frame covers the wait. A floor
+  // that's longer than `delay` counts as `delay`.
+  floor: Span = 0s,
 }
 
 // A picture of 8-bit samples, and the sound that goes with it, both in any layout. It's unique so
@@ -92,6 +96,7 @@ fn Tag.activity(self) -> Int { Int(@movement) + @loudness }
 pub type Delay {
   rate: Rate,
   full_margin: Size,  // The delay that was asked for, in ticks.
+  floor: Size,        // The fewest ticks that any frame waits.
   grain: u8,
   holding: Frame,
   pacer: Pacer,
@@ -118,6 +123,7 @@ pub type Delay {
   // No frame waits for longer than was asked for, so there's always room for the next.
   claim every i in 0..@tags.size { @now - @number_at(i) <= @full_margin }
   claim @tags.size <= @full_margin + Int(@has_input)
+  claim @floor <= @full_margin
 
   // The frames wait in order, and they all came in after the one that aired last.
   claim every i in 0..@tags.size {
@@ -147,6 +153,7 @@ pub type Delay {
   claim every pub method {
     @rate == old @rate
       and @full_margin == old @full_margin
+      and @floor == old @floor
       and @grain == old @grain
       and @pacer.spacing == old @pacer.spacing
       and @pacer.patience == old @pacer.patience
@@ -187,6 +194,7 @@ pub fn Delay.new(settings: Settings, take holding: Frame) -> Delay {
   Delay {
     rate: settings.rate,
     full_margin,
+    floor: min(settings.rate.ticks_covering(settings.floor), full_margin),
     grain: settings.grain,
     holding,
     pacer: Pacer.new(
@@ -278,11 +286,12 @@ pub fn Delay.tick(edit self) {
   claim @tags.size == old @tags.size - Int(@source is :fresh(_))
   claim every i in 0..@tags.size { @holds_same(i, old self, i + Int(@source is :fresh(_))) }
 
-  // The holding picture airs only if there's no frame, or the first hasn't had its full delay.
+  // The holding picture airs only if there's no frame, or the oldest has to be covered.
   claim @source is :repeat(_)
-    or (@source is :holding)
-      == (old @tags.size == 0
-        or (old @aired_tag.number < 0 and old @now - (old self).number_at(0) < @full_margin))
+    or (@source is :holding) == (old @tags.size == 0 or (old self).must_cover())
+
+  // A cover repeats nothing, spends no patience and doesn't count for the spacing.
+  claim if (old self).must_cover() { @source is :holding and identical(@pacer, old @pacer) }
 
   // A repeat is of a frame that no command has withdrawn, and it keeps the spacing.
   claim if @source is :repeat(_) {
@@ -477,6 +486,7 @@ fn Delay.may_repeat(self) -> Bool {
   // A repeat only wins time back if a frame comes in meanwhile, so a program that has ended drains
   // without any.
   if not @has_input or not @can_repeat { return false }
+  if @must_cover() { return false }
 
   // A repeat makes every waiting frame a tick later. The ones from before a cut may be as late as
   // the delay allows already, even though few are waiting.
@@ -494,12 +504,16 @@ fn Delay.is_recovering(self) -> Bool {
 fn Delay.time_left(self) -> Int { @pacer.pace() + @full_margin - 1 - @lag }
 
 fn Delay.next_source(self) -> Source {
-  if @tags.size == 0 { return :holding }
+  if @tags.size == 0 or @must_cover() { :holding } else { :fresh(@number_at(0)) }
+}
 
+// Whether a frame is waiting, and this tick has to hold it back.
+fn Delay.must_cover(self) -> Bool { @tags.size > 0 and @now - @number_at(0) < @least_wait() }
+
+// Returns how many ticks the next frame to air has to have waited.
+fn Delay.least_wait(self) -> Size {
   // A program starts out fully protected, since its first frame waits for the whole delay.
-  oldest = @number_at(0)
-  is_first = @aired_tag.number < 0
-  if is_first and @now - oldest < @full_margin { :holding } else { :fresh(oldest) }
+  if @aired_tag.number < 0 { @full_margin } else { @floor }
 }
 
 // Returns the range of positions in the rings at which a stretch's frames are waiting.

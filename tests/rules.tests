@@ -18,7 +18,15 @@ type Few = Int where 0 <= it <= 9
 type Fit = longest | middle | shortest
 
 // The model counts in ticks, and the delay is given spans.
-data Setup { rate: Rate, fit: Fit, delay: Few, spacing: Few, patience: Few, grain: u8 }
+data Setup {
+  rate: Rate,
+  fit: Fit,
+  delay: Few,
+  spacing: Few,
+  patience: Few,
+  grain: u8,
+  floor: Few = 0,
+}
 
 fn Setup.time_of(self, ticks: Int) -> Duration {
   ticks * @rate.seconds * 1_000_000 / @rate.frames * 1us
@@ -101,6 +109,14 @@ fn Model.movement_to(self, picture: [u8]) -> Int {
   total * 256 / picture.size
 }
 
+// Whether this tick has to cover a waiting frame.
+fn Model.is_cover_due(self) -> Bool {
+  oldest = @waiting.first() else return false
+  waited = @now - oldest.number
+  if waited >= @setup.delay { return false }
+  @aired.is_empty() or waited < @setup.floor
+}
+
 fn Model.check_tick(edit self, output: Output) {
   // The pace is promised from each tick that has a frame, once any cut or dropout has aired.
   if @waiting.first() is some(next) and next.number + @waiting.size == @now + 1 {
@@ -108,6 +124,8 @@ fn Model.check_tick(edit self, output: Output) {
   } else {
     @starts.clear()
   }
+
+  if not @waiting.is_empty() { expect (output.source is :holding) == @is_cover_due() }
 
   match output.source {
     :fresh(number) => {
@@ -130,12 +148,7 @@ fn Model.check_tick(edit self, output: Output) {
       expect @repeats.all(tick => @now - tick >= @setup.spacing)
       @repeats.push(@now)
     }
-    :holding => {
-      expect holding.is_shown_by(output)
-      if @waiting.first() is some(next) {
-        expect @aired.is_empty() and @now - next.number < @setup.delay
-      }
-    }
+    :holding => expect holding.is_shown_by(output)
   }
 
   expect output.protection == @setup.time_of(@waiting.size) and @waiting.size <= @setup.delay
@@ -187,6 +200,7 @@ fn Session.new(setup: Setup) -> Session {
     spacing: setup.span_for(setup.spacing),
     patience: setup.span_for(setup.patience),
     grain: setup.grain,
+    floor: setup.span_for(setup.floor),
   }
 
   Session {
@@ -296,9 +310,12 @@ fn check_session(setup: Setup, steps: [Step], slope: u8) {
 }
 
 test "any session keeps the rules" (setup: Setup, steps: List<Step>, slope: u8) {
-  check_session(setup, steps, slope)
-  for standard in Standard.all {
-    check_session(Setup { ..setup, rate: standard.rate() }, steps, slope)
+  // A high floor leaves repeats little to do, so each session runs with none as well.
+  for floor in [0, setup.floor] {
+    check_session(Setup { ..setup, floor }, steps, slope)
+    for standard in Standard.all {
+      check_session(Setup { ..setup, floor, rate: standard.rate() }, steps, slope)
+    }
   }
 }
 

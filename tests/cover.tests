@@ -1,0 +1,143 @@
+// Runs covers on a show of 25 frames a second, with a delay of seven seconds and a floor of two.
+import airdelay { Caught, Delay, Frame, Rate, Settings, Source, Span }
+
+const usual = Settings { rate: Rate { frames: 25 }, delay: 7s, spacing: 200ms, floor: 2s }
+const still: List<u8> = [100, 100, 100, 100]
+const holding_picture: List<u8> = [1, 2, 3, 4]
+const holding_sound: List<i16> = [440]
+
+// `aired` has the source that each tick chose.
+type Show { delay: Delay, voice: i16, aired: List<Source> = [] }
+
+// Returns a show that's about to run this tick.
+fn Show.at(tick: Int, settings: Settings = usual, voice: i16 = 5000) -> Show {
+  holding = Frame { picture: holding_picture, sound: holding_sound }
+  var show = Show { delay: Delay.new(settings, holding), voice }
+  show.run_to(tick)
+  show
+}
+
+// Runs the ticks before this one.
+fn Show.run_to(edit self, tick: Int, has_input: Bool = true) {
+  while @aired.size < tick {
+    if has_input { @receive() }
+    @delay.tick()
+    output = @delay.output()
+    if output.source is :holding {
+      expect output.picture == holding_picture and output.sound == holding_sound
+    }
+
+    @aired.push(output.source)
+  }
+}
+
+fn Show.receive(edit self) {
+  var frame = Frame { picture: still, sound: [@voice] }
+  _ = @delay.receive(edit frame)
+}
+
+// Runs to the end of a tick, and returns what it aired.
+fn Show.airs_on(edit self, tick: Int) -> Source {
+  @run_to(tick + 1)
+  @aired[tick]
+}
+
+fn Show.dump_last(edit self, span: Span) -> Caught { @delay.dump(@delay.last(span)) }
+
+fn Show.dump_all(edit self) { expect @dump_last(@delay.protection()) is :in_time(_) }
+
+// Returns the first and last ticks of each run of the holding frame, apart from the opening one.
+fn Show.holds(self) -> List<(Int, Int)> {
+  var runs = List<(Int, Int)>(), first = 0
+  for tick, source in @aired {
+    if source is not :holding {
+      first = tick + 1
+    } else if first > 0 and @aired.get(tick + 1) is not some(:holding) {
+      runs.push((first, tick))
+    }
+  }
+
+  runs
+}
+
+// Returns the ticks that aired a repeat.
+fn Show.repeats(self) -> List<Int> {
+  List.filled_by(@aired.size, tick => tick).filter(tick => @aired[tick] is :repeat(_))
+}
+
+test "a dump of everything is covered until the floor is back" {
+  (floor, back, protection) = each((2s, 300, 2s), (1961ms, 300, 2s), (10s, 425, 7s))
+  var show = Show.at(250, Settings { ..usual, floor })
+  show.dump_all()
+  expect show.airs_on(back) == :fresh(250)
+  expect show.holds() == [(250, back - 1)] and show.delay.protection() == protection
+}
+
+test "by default there's no floor, and the program goes out live" {
+  var show = Show.at(250, Settings { rate: usual.rate, delay: 7s, spacing: 200ms })
+  show.dump_all()
+  expect show.airs_on(250) == :fresh(250)
+}
+
+test "a second dump is in time, and its cover falls on the cut" {
+  var show = Show.at(250)
+  show.dump_all()
+  show.run_to(310)
+  expect show.dump_last(1.6s) == :in_time(40)
+  for tick in 310..=319 { expect show.airs_on(tick) == :fresh(tick - 50) }
+  expect show.airs_on(360) == :fresh(310)
+  expect show.holds() == [(250, 299), (320, 359)]
+}
+
+test "a dump that leaves just the floor isn't covered" {
+  var show = Show.at(250)
+  _ = show.dump_last(5s)
+  expect show.airs_on(299) == :fresh(124)
+  expect show.airs_on(300) == :fresh(250)
+  expect show.holds() == []
+}
+
+test "the frame after a dropout waits for the floor, even if it's the program's last" {
+  (floor, back) = each((2s, 550), (200ms, 505))
+  var show = Show.at(250, Settings { ..usual, floor })
+  show.run_to(500, has_input: false)
+  show.run_to(501)
+  show.run_to(back + 1, has_input: each(true, false))
+  expect show.aired[424] == :fresh(249) and show.aired[back] == :fresh(500)
+  expect show.holds() == [(425, back - 1)]
+}
+
+test "dumps and mutes work during a cover" {
+  var show = Show.at(250)
+  show.dump_all()
+  show.run_to(275)
+  expect show.dump_last(1s) == :in_time(25)
+  show.run_to(280)
+  expect show.delay.mute(show.delay.last(200ms)) == :in_time(5)
+
+  // Muted frames are quiet, so ticks 326 and 331 are repeats.
+  for (tick, number) in [(325, 275), (327, 276), (328, 277), (329, 278), (330, 279), (332, 280)] {
+    expect show.airs_on(tick) == :fresh(number)
+    expect show.delay.output().sound == [if number < 280 { 0 } else { 5000 }]
+  }
+
+  expect show.holds() == [(250, 324)]
+}
+
+test "a cover repeats nothing, and then repeats win back the rest" {
+  var show = Show.at(250, voice: 0)
+  show.dump_all()
+  expect show.airs_on(300) == :fresh(250)
+  expect show.airs_on(301) == :repeat(250)
+  show.run_to(922)
+  expect show.delay.protection() == 7s
+  show.run_to(1000)
+  expect show.holds() == [(250, 299)] and show.repeats() == List.filled_by(125, i => 301 + 5 * i)
+}
+
+test "a cover spends no patience" {
+  var show = Show.at(250)
+  show.dump_all()
+  show.run_to(400)
+  expect show.repeats() == [301 + 75]
+}
