@@ -13,7 +13,7 @@ part proved
 must only panic explicitly
 
 import ./activity
-import ./pacer { Pacer }
+import ./pacer { Pacer, Ticks }
 import ./rate
 import ./ring { Ring }
 
@@ -43,6 +43,10 @@ pub data Settings {
   // No frame airs sooner than this after it came in, and the holding frame covers the wait. A floor
   // that's longer than `delay` counts as `delay`.
   floor: Span = 0s,
+
+  // The least time that a cover leaves the holding frame up, so that it doesn't look like a fault.
+  // A frame that has waited the whole `delay` airs anyway.
+  dwell: Span = 1s,
 }
 
 // A picture of 8-bit samples, and the sound that goes with it, both in any layout. It's unique so
@@ -97,6 +101,7 @@ pub type Delay {
   rate: Rate,
   full_margin: Size,  // The delay that was asked for, in ticks.
   floor: Size,        // The fewest ticks that any frame waits.
+  dwell: Ticks,
   grain: u8,
   holding: Frame,
   pacer: Pacer,
@@ -116,6 +121,9 @@ pub type Delay {
 
   // How many ticks the recovery is behind its pace, counting from whichever tick makes that most.
   lag: Int = 0,
+
+  is_covering: Bool = false,  // Whether a cover has started, and no frame has aired since.
+  held: Size = 0,             // How many of the latest ticks in a row chose the holding frame.
 }
   claim @frames.size == @tags.size
   claim @frames.capacity() == @full_margin + 1 and @tags.capacity() == @full_margin + 1
@@ -144,6 +152,8 @@ pub type Delay {
   // The output is labeled with the number of the frame that it shows.
   claim if @source is :fresh(number) | :repeat(number) { number == @aired_tag.number }
   claim if @can_repeat { @source is :fresh(_) }
+  claim if @is_covering { @source is :holding }
+  claim @held <= @now
   claim if @pacer.last_repeat is some(tick) { tick < @next_number() }
 
   // A search that waits for no more calm frames ends in time to keep the pace.
@@ -154,6 +164,7 @@ pub type Delay {
     @rate == old @rate
       and @full_margin == old @full_margin
       and @floor == old @floor
+      and @dwell == old @dwell
       and @grain == old @grain
       and @pacer.spacing == old @pacer.spacing
       and @pacer.patience == old @pacer.patience
@@ -195,6 +206,7 @@ pub fn Delay.new(settings: Settings, take holding: Frame) -> Delay {
     rate: settings.rate,
     full_margin,
     floor: min(settings.rate.ticks_covering(settings.floor), full_margin),
+    dwell: settings.rate.ticks_covering(settings.dwell),
     grain: settings.grain,
     holding,
     pacer: Pacer.new(
@@ -311,6 +323,7 @@ pub fn Delay.tick(edit self) {
   claim if (old self).is_calm_chance() { @source is :repeat(_) }
 
   next = @next_source()
+  must_cover = @must_cover()
   is_recovering = @is_recovering()
   is_repeat = @may_repeat()
     and @pacer.offer(
@@ -330,6 +343,10 @@ pub fn Delay.tick(edit self) {
   // The pace is promised from every tick, so getting ahead of it saves nothing up for later.
   earned = if @source is :fresh(_) { 0 } else { @pacer.pace() }
   @lag = if is_recovering { max(@lag + 1 - earned, 0) } else { 0 }
+
+  // A tick with nothing waiting counts toward the dwell, but neither starts a cover nor ends one.
+  @is_covering = @source is :holding and (@is_covering or must_cover)
+  @held = if @source is :holding { @held + 1 } else { 0 }
 
   @can_repeat = @source is :fresh(_)
   @has_input = false
@@ -508,7 +525,19 @@ fn Delay.next_source(self) -> Source {
 }
 
 // Whether a frame is waiting, and this tick has to hold it back.
-fn Delay.must_cover(self) -> Bool { @tags.size > 0 and @now - @number_at(0) < @least_wait() }
+fn Delay.must_cover(self) -> Bool { @tags.size > 0 and @cover_left() > 0 }
+
+// Returns how many ticks, starting with this one, have to hold the oldest waiting frame back.
+fn Delay.cover_left(self) -> Size {
+  require @tags.size > 0
+
+  waited = @now - @number_at(0)
+  too_soon_by = max(@least_wait() - waited, 0)
+  if too_soon_by == 0 and not @is_covering { return 0 }
+
+  // The dwell can make a cover longer, but it can't make a frame later than the delay.
+  min(max(too_soon_by, @dwell - @held), @full_margin - waited)
+}
 
 // Returns how many ticks the next frame to air has to have waited.
 fn Delay.least_wait(self) -> Size {

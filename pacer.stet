@@ -6,7 +6,7 @@
 // come in by then.
 
 // A count of ticks, which is never more than a Duration's count of microseconds.
-type Ticks = Int where 0 <= it <= 1 << 60
+pub type Ticks = Int where 0 <= it <= 1 << 60
 
 pub type Pacer {
   pub readonly spacing: Ticks,

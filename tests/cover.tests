@@ -141,3 +141,50 @@ test "a cover spends no patience" {
   show.run_to(400)
   expect show.repeats() == [301 + 75]
 }
+
+test "a dump of one frame more than the floor allows is covered for the whole dwell" {
+  var show = Show.at(250, each(usual, Settings { ..usual, dwell: 961ms }))
+  _ = show.dump_last(5.04s)
+  expect show.airs_on(324) == :fresh(250)
+  expect show.holds() == [(299, 323)] and show.delay.protection() == 2.96s
+}
+
+test "a frame that has waited the whole delay airs, whatever the dwell" {
+  var show = Show.at(250, Settings { ..usual, floor: 7s, dwell: each(1s, 1_000_000h) })
+  _ = show.dump_last(200ms)
+  expect show.airs_on(425) == :fresh(250)
+  show.run_to(500)
+  expect show.holds() == [(420, 424)]
+}
+
+test "at the floor, one lost frame brings up the holding frame for the whole dwell" {
+  var show = Show.at(250)
+  show.dump_all()
+  show.run_to(310)
+  show.run_to(311, has_input: false)
+  expect show.airs_on(385) == :fresh(311)
+  expect show.holds() == [(250, 299), (360, 384)]
+}
+
+test "ticks with nothing waiting count toward the dwell" {
+  var show = Show.at(250, Settings { ..usual, floor: 200ms })
+  show.dump_all()
+  show.run_to(260, has_input: false)
+  expect show.airs_on(275) == :fresh(260)
+  expect show.holds() == [(250, 274)]
+}
+
+test "a tick whose frame a late dump withdrew doesn't count toward the dwell" {
+  var show = Show.at(250, Settings { ..usual, floor: 200ms })
+  expect show.dump_last(8s) == :late(175) and show.delay.output().source is :holding
+  expect show.airs_on(275) == :fresh(250)
+}
+
+test "a tick with nothing waiting starts no cover, so it can still repeat" {
+  var show = Show.at(250, voice: 0)
+  show.receive()
+  show.dump_all()
+  show.run_to(251, has_input: false)
+  expect show.airs_on(301) == :fresh(251)
+  expect show.repeats() == [250] and show.holds() == [(251, 300)]
+}

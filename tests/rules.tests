@@ -26,6 +26,7 @@ data Setup {
   patience: Few,
   grain: u8,
   floor: Few = 0,
+  dwell: Few = 0,
 }
 
 fn Setup.time_of(self, ticks: Int) -> Duration {
@@ -83,6 +84,9 @@ type Model {
   missed: Set<Int> = Set(),  // The frames that had already aired when a command named them.
   repeats: List<Int> = [],   // The ticks that they went out on.
   starts: List<Start> = [],
+  chosen: List<Source> = [],  // What each tick chose.
+  is_covering: Bool = false,
+  covers: Int = 0,
 }
 
 // Whether it would break the promised pace to have only this margin as this tick begins.
@@ -114,7 +118,9 @@ fn Model.is_cover_due(self) -> Bool {
   oldest = @waiting.first() else return false
   waited = @now - oldest.number
   if waited >= @setup.delay { return false }
-  @aired.is_empty() or waited < @setup.floor
+  if @aired.is_empty() or waited < @setup.floor { return true }
+  held = @chosen.last_items(@setup.dwell).count(source => source is :holding)
+  @is_covering and held < @setup.dwell
 }
 
 fn Model.check_tick(edit self, output: Output) {
@@ -125,7 +131,11 @@ fn Model.check_tick(edit self, output: Output) {
     @starts.clear()
   }
 
-  if not @waiting.is_empty() { expect (output.source is :holding) == @is_cover_due() }
+  if not @waiting.is_empty() {
+    if @is_cover_due() and not @is_covering { @covers += 1 }
+    @is_covering = @is_cover_due()
+    expect (output.source is :holding) == @is_covering
+  }
 
   match output.source {
     :fresh(number) => {
@@ -153,6 +163,7 @@ fn Model.check_tick(edit self, output: Output) {
 
   expect output.protection == @setup.time_of(@waiting.size) and @waiting.size <= @setup.delay
   @source = output.source
+  @chosen.push(output.source)
   @now += 1
   @has_input = false
   expect not @is_overdue(@now, @waiting.size)
@@ -201,6 +212,7 @@ fn Session.new(setup: Setup) -> Session {
     patience: setup.span_for(setup.patience),
     grain: setup.grain,
     floor: setup.span_for(setup.floor),
+    dwell: setup.span_for(setup.dwell),
   }
 
   Session {
@@ -358,4 +370,33 @@ test "so does one whose short pauses come too seldom to keep the pace" {
   }
 
   expect session.model.repeats.size > 50
+}
+
+test "so does a long one with many covers" {
+  var session = Session.new(Setup {
+    rate: Standard.ntsc.rate(),
+    fit: :shortest,
+    delay: 8,
+    spacing: 2,
+    patience: 1,
+    grain: 4,
+    floor: each(2, 5, 9),
+    dwell: each(0, 3, 9),
+  })
+
+  var rng = random.new(7)
+  for _ in 0..400 {
+    session.take_step(match rng.below(16) {
+      0 | 1 => :gap
+      2 => :dump(rng.below(10), rng.below(5))
+      3 => :mute(rng.below(10), rng.below(5))
+      4 => :dump_last(rng.below(10))
+      5 => :dump_protection
+      else => :frames(rng.below(10), u8(rng.below(100)))
+    })
+  }
+
+  expect session.model.covers > 20
+  session.recover(tick => u8.wrap(-tick))
+  session.drain()
 }
