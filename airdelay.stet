@@ -124,6 +124,10 @@ pub type Delay {
 
   is_covering: Bool = false,  // Whether a cover has started, and no frame has aired since.
   held: Size = 0,             // How many of the latest ticks in a row chose the holding frame.
+
+  // Every frame waits the whole delay until one with at least this number has aired. At 0 that's
+  // just the first, so that a program starts out fully protected. A rebuild moves it on.
+  full_wait_until: Int = 0,
 }
   claim @frames.size == @tags.size
   claim @frames.capacity() == @full_margin + 1 and @tags.capacity() == @full_margin + 1
@@ -153,7 +157,7 @@ pub type Delay {
   claim if @source is :fresh(number) | :repeat(number) { number == @aired_tag.number }
   claim if @can_repeat { @source is :fresh(_) }
   claim if @is_covering { @source is :holding }
-  claim @held <= @now
+  claim @held <= @now and @full_wait_until >= 0
   claim if @pacer.last_repeat is some(tick) { tick < @next_number() }
 
   // A search that waits for no more calm frames ends in time to keep the pace.
@@ -499,6 +503,24 @@ pub fn Delay.mute(edit self, stretch: Stretch) -> Caught fails NotReceived {
   @caught(stretch, to - from)
 }
 
+// Wins the whole delay back at once, behind the holding frame. Every frame has to wait that long,
+// until one that comes in after this call has aired.
+pub fn Delay.rebuild(edit self) {
+  claim never allocates
+  claim never frees
+
+  @full_wait_until = @next_number()
+}
+
+// Calls a rebuild off. The floor and the dwell still hold, and the program's first frame still
+// waits the whole delay.
+pub fn Delay.resume(edit self) {
+  claim never allocates
+  claim never frees
+
+  @full_wait_until = 0
+}
+
 fn Delay.may_repeat(self) -> Bool {
   // A repeat only wins time back if a frame comes in meanwhile, so a program that has ended drains
   // without any.
@@ -541,8 +563,7 @@ fn Delay.cover_left(self) -> Size {
 
 // Returns how many ticks the next frame to air has to have waited.
 fn Delay.least_wait(self) -> Size {
-  // A program starts out fully protected, since its first frame waits for the whole delay.
-  if @aired_tag.number < 0 { @full_margin } else { @floor }
+  if @aired_tag.number < @full_wait_until { @full_margin } else { @floor }
 }
 
 // Returns the range of positions in the rings at which a stretch's frames are waiting.

@@ -1,5 +1,5 @@
 // Runs covers on a show of 25 frames a second, with a delay of seven seconds and a floor of two.
-import airdelay { Caught, Delay, Frame, Rate, Settings, Source, Span }
+import airdelay { Caught, Delay, Frame, Rate, Settings, Source, Span, Stretch }
 
 const usual = Settings { rate: Rate { frames: 25 }, delay: 7s, spacing: 200ms, floor: 2s }
 const still: List<u8> = [100, 100, 100, 100]
@@ -187,4 +187,71 @@ test "a tick with nothing waiting starts no cover, so it can still repeat" {
   show.run_to(251, has_input: false)
   expect show.airs_on(301) == :fresh(251)
   expect show.repeats() == [250] and show.holds() == [(251, 300)]
+}
+
+const no_floor = Settings { ..usual, floor: 0s }
+
+test "a rebuild covers every cut until a newer frame has aired, and then it's over" {
+  var show = Show.at(250, no_floor)
+  _ = show.delay.dump(Stretch { from: 100, to: 110 })
+  _ = show.dump_last(3s)
+  show.delay.rebuild()
+  expect show.delay.output().source == :fresh(74)
+  expect show.airs_on(425) == :fresh(250)
+  expect show.repeats() == [] and show.delay.protection() == 7s
+
+  show.run_to(500)
+  _ = show.dump_last(3s)
+  expect show.airs_on(600) == :fresh(500)
+  expect show.holds() == [(275, 284), (350, 424)]
+}
+
+test "a rebuild covers a cut that's made after it" {
+  var show = Show.at(250, no_floor)
+  show.delay.rebuild()
+  show.run_to(300)
+  _ = show.dump_last(3s)
+  expect show.airs_on(475) == :fresh(300)
+  expect show.holds() == [(400, 474)]
+}
+
+test "a second rebuild counts from its own moment, even within a tick" {
+  var show = Show.at(250, no_floor)
+  show.delay.rebuild()
+  show.run_to(300)
+  show.receive()
+  show.delay.rebuild()
+  show.run_to(310, has_input: false)
+  expect show.airs_on(485) == :fresh(310)
+  expect show.aired[475] == :fresh(300) and show.holds() == [(476, 484)]
+}
+
+test "a resume calls a rebuild off, and leaves the floor and the dwell" {
+  (floor, resumed, back) = each((2s, 260, 300), (0s, 260, 275), (2s, 350, 350))
+  var show = Show.at(250, Settings { ..usual, floor })
+  show.dump_all()
+  show.delay.rebuild()
+  show.run_to(resumed)
+  show.delay.resume()
+  expect show.delay.output().source is :holding
+  expect show.airs_on(back) == :fresh(250)
+  expect show.holds() == [(250, back - 1)] and show.delay.protection() == (back - 250) * 40ms
+}
+
+test "the program's first frame waits the whole delay, even after a resume" {
+  var show = Show.at(10)
+  if each(false, true) { show.delay.rebuild() }
+  show.delay.resume()
+  expect show.airs_on(175) == :fresh(0)
+}
+
+test "a tick with nothing waiting doesn't end a cover" {
+  var show = Show.at(250, no_floor)
+  show.dump_all()
+  show.delay.rebuild()
+  show.run_to(255)
+  show.dump_all()
+  show.delay.resume()
+  show.run_to(260, has_input: false)
+  expect show.airs_on(275) == :fresh(260)
 }

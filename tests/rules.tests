@@ -51,6 +51,8 @@ type Step =
   | mute(back: Few, length: Few)
   | dump_last(length: Few)
   | dump_protection
+  | rebuild
+  | resume
 
 data Shot { number: Int, picture: List<u8>, sound: List<i16>, movement: Int = 0 }
 
@@ -87,6 +89,7 @@ type Model {
   chosen: List<Source> = [],  // What each tick chose.
   is_covering: Bool = false,
   covers: Int = 0,
+  since_rebuild: List<Int>? = none,  // During a rebuild, the frames that have come in since.
 }
 
 // Whether it would break the promised pace to have only this margin as this tick begins.
@@ -118,7 +121,7 @@ fn Model.is_cover_due(self) -> Bool {
   oldest = @waiting.first() else return false
   waited = @now - oldest.number
   if waited >= @setup.delay { return false }
-  if @aired.is_empty() or waited < @setup.floor { return true }
+  if @aired.is_empty() or @since_rebuild is not none or waited < @setup.floor { return true }
   held = @chosen.last_items(@setup.dwell).count(source => source is :holding)
   @is_covering and held < @setup.dwell
 }
@@ -145,6 +148,7 @@ fn Model.check_tick(edit self, output: Output) {
       if @aired.is_empty() { expect @now - number == @setup.delay }
       if @aired.last() is some(last) and not @dumped.has(last.number) { @spent.push(last) }
       @aired.push(shot)
+      if @since_rebuild is some(numbers) and numbers.has(number) { @since_rebuild = none }
     }
     :repeat(number) => {
       shot = @aired[@aired.size - 1]
@@ -231,6 +235,7 @@ fn Session.receive(edit self, level: u8) {
   movement = @model.movement_to(@spare.picture)
   @model.waiting.push(Shot { number, picture: @spare.picture, sound, movement })
   @model.has_input = true
+  if edit @model.since_rebuild is some(numbers) { numbers.push(number) }
   expect @delay.receive(edit @spare) == number
   @model.check_spare(@spare)
 }
@@ -280,6 +285,14 @@ fn Session.take_step(edit self, step: Step) {
       expect caught == :in_time(@model.waiting.size)
       @model.check_command(stretch, caught, is_dump: true)
     }
+    :rebuild => {
+      @delay.rebuild()
+      @model.since_rebuild = []
+    }
+    :resume => {
+      @delay.resume()
+      @model.since_rebuild = none
+    }
   }
 
   @model.check_output(@delay.output())
@@ -321,14 +334,18 @@ fn check_session(setup: Setup, steps: [Step], slope: u8) {
   session.drain()
 }
 
-test "any session keeps the rules" (setup: Setup, steps: List<Step>, slope: u8) {
-  // A high floor leaves repeats little to do, so each session runs with none as well.
-  for floor in [0, setup.floor] {
-    check_session(Setup { ..setup, floor }, steps, slope)
-    for standard in Standard.all {
-      check_session(Setup { ..setup, floor, rate: standard.rate() }, steps, slope)
-    }
+fn check_at_each_rate(setup: Setup, steps: [Step], slope: u8) {
+  check_session(setup, steps, slope)
+  for standard in Standard.all {
+    check_session(Setup { ..setup, rate: standard.rate() }, steps, slope)
   }
+}
+
+test "any session keeps the rules" (setup: Setup, steps: List<Step>, slope: u8) {
+  check_at_each_rate(setup, steps, slope)
+
+  // Covers leave repeats little to do, so each session runs without them as well.
+  check_at_each_rate(Setup { ..setup, floor: 0 }, steps.filter(step => step != :rebuild), slope)
 }
 
 test "so does a long one, in which the rings go round many times" {
@@ -380,7 +397,7 @@ test "so does a long one with many covers" {
     spacing: 2,
     patience: 1,
     grain: 4,
-    floor: each(2, 5, 9),
+    floor: each(0, 2, 5, 9),
     dwell: each(0, 3, 9),
   })
 
@@ -392,6 +409,8 @@ test "so does a long one with many covers" {
       3 => :mute(rng.below(10), rng.below(5))
       4 => :dump_last(rng.below(10))
       5 => :dump_protection
+      6 | 7 => :rebuild
+      8 => :resume
       else => :frames(rng.below(10), u8(rng.below(100)))
     })
   }
