@@ -371,6 +371,16 @@ pub fn Delay.output(self) -> Output {
 // Returns how much of the program is waiting to air.
 pub fn Delay.protection(self) -> Span { @rate.span_of(@tags.size) }
 
+// Returns how much longer ticks will choose the holding frame if no command follows, rounded down.
+// It's none unless the output is the holding frame and a frame is waiting.
+pub fn Delay.countdown(self) -> Span? {
+  claim never allocates
+  claim (result is not none) == (@source is :holding and @tags.size > 0)
+
+  if @source is not :holding or @tags.size == 0 { return none }
+  @rate.span_of(@cover_left())
+}
+
 // Returns the last `span` of the program. That's all that came in during that time, and if a
 // dropout or a dump has left it short, as many of the waiting frames before it as make it up.
 pub fn Delay.last(self, span: Span) -> Stretch {

@@ -242,6 +242,7 @@ test "the program's first frame waits the whole delay, even after a resume" {
   var show = Show.at(10)
   if each(false, true) { show.delay.rebuild() }
   show.delay.resume()
+  expect show.delay.countdown() == 6.6s
   expect show.airs_on(175) == :fresh(0)
 }
 
@@ -254,4 +255,35 @@ test "a tick with nothing waiting doesn't end a cover" {
   show.delay.resume()
   show.run_to(260, has_input: false)
   expect show.airs_on(275) == :fresh(260)
+}
+
+test "the countdown runs from a cover's first tick to its last" {
+  var show = Show.at(250)
+  show.dump_all()
+  expect show.delay.countdown() is none
+  show.run_to(251)
+  expect show.delay.countdown() == 1.96s
+  show.run_to(300)
+  expect show.delay.countdown() == 0s
+  show.run_to(301)
+  expect show.delay.countdown() is none
+}
+
+test "the countdown follows a rebuild and a resume" {
+  var show = Show.at(250)
+  show.dump_all()
+  show.delay.rebuild()
+  show.run_to(251)
+  expect show.delay.countdown() == 6.96s
+  show.run_to(260)
+  show.delay.resume()
+  expect show.delay.countdown() == 1.6s
+}
+
+test "after a late dump, the countdown knows whether a cover is about to start" {
+  (to, countdown, back) = each((200, 0s, 250), (201, 1s, 275), (240, 1.6s, 290))
+  var show = Show.at(250)
+  expect show.delay.dump(Stretch { from: 74, to }) is :late(_)
+  expect show.delay.countdown() == countdown
+  expect show.airs_on(back) == :fresh(to)
 }

@@ -89,6 +89,7 @@ type Model {
   chosen: List<Source> = [],  // What each tick chose.
   is_covering: Bool = false,
   covers: Int = 0,
+  due_back: Int? = none,  // The tick that a countdown has named, if no command has followed.
   since_rebuild: List<Int>? = none,  // During a rebuild, the frames that have come in since.
 }
 
@@ -138,6 +139,11 @@ fn Model.check_tick(edit self, output: Output) {
     if @is_cover_due() and not @is_covering { @covers += 1 }
     @is_covering = @is_cover_due()
     expect (output.source is :holding) == @is_covering
+  }
+
+  if @due_back is some(due) {
+    expect if @now < due { output.source is :holding } else { output.source is :fresh(_) }
+    if @now == due { @due_back = none }
   }
 
   match output.source {
@@ -199,6 +205,17 @@ fn Model.check_output(self, output: Output) {
   expect output.protection == @setup.time_of(@waiting.size)
 }
 
+// Every reading between two commands has to name the same tick, which `check_tick` then waits for.
+fn Model.check_countdown(edit self, countdown: Duration?) {
+  expect (countdown is not none) == (@source is :holding and not @waiting.is_empty())
+  left = countdown else return
+  var ticks = 0
+  while @setup.time_of(ticks) < left { ticks += 1 }
+  expect left == @setup.time_of(ticks)
+  if @due_back is some(due) { expect due == @now + ticks }
+  @due_back = @now + ticks
+}
+
 // Buffers only go round, so a spare that isn't blank is a spent frame, and it comes back only once.
 fn Model.check_spare(edit self, spare: Frame) {
   if spare.picture == [0, 0, 0] and spare.sound.all(sample => sample == 0) { return }
@@ -243,6 +260,7 @@ fn Session.receive(edit self, level: u8) {
 fn Session.tick(edit self) {
   @delay.tick()
   @model.check_tick(@delay.output())
+  @model.check_countdown(@delay.countdown())
 }
 
 fn Session.stretch(self, back: Int, length: Int) -> Stretch {
@@ -295,7 +313,9 @@ fn Session.take_step(edit self, step: Step) {
     }
   }
 
+  if step is not :frames(_, _) | :gap { @model.due_back = none }
   @model.check_output(@delay.output())
+  @model.check_countdown(@delay.countdown())
 }
 
 // Apart from the ticks spent waiting for a calm frame, the margin comes back at the full pace.
