@@ -123,7 +123,7 @@ pub type Delay {
   lag: Int = 0,
 
   is_covering: Bool = false,  // Whether a cover has started, and no frame has aired since.
-  held: Size = 0,             // How many of the latest ticks in a row chose the holding frame.
+  held: Int = 0,              // How many of the latest ticks in a row chose the holding frame.
 
   // Every frame waits the whole delay until one with at least this number has aired. At 0 that's
   // just the first, so that a program starts out fully protected. A rebuild moves it on.
@@ -157,7 +157,7 @@ pub type Delay {
   claim if @source is :fresh(number) | :repeat(number) { number == @aired_tag.number }
   claim if @can_repeat { @source is :fresh(_) }
   claim if @is_covering { @source is :holding }
-  claim @held <= @now and @full_wait_until >= 0
+  claim 0 <= @held <= @now and @full_wait_until >= 0
   claim if @pacer.last_repeat is some(tick) { tick < @next_number() }
 
   // A search that waits for no more calm frames ends in time to keep the pace.
@@ -518,6 +518,7 @@ pub fn Delay.mute(edit self, stretch: Stretch) -> Caught fails NotReceived {
 pub fn Delay.rebuild(edit self) {
   claim never allocates
   claim never frees
+  claim identical(self, Delay { ..old self, full_wait_until: @full_wait_until })
 
   @full_wait_until = @next_number()
 }
@@ -527,6 +528,7 @@ pub fn Delay.rebuild(edit self) {
 pub fn Delay.resume(edit self) {
   claim never allocates
   claim never frees
+  claim identical(self, Delay { ..old self, full_wait_until: @full_wait_until })
 
   @full_wait_until = 0
 }
@@ -658,6 +660,7 @@ spec fn Delay.longest_search(self) -> Int {
 spec fn Delay.is_calm_chance(self) -> Bool {
   @has_input
     and @can_repeat
+    and not @must_cover()
     and @pacer.is_rested(@now)
     and @is_calm(@aired_tag)
     and (@tags.size == 0 or @now - @number_at(0) < @full_margin)

@@ -3,7 +3,7 @@
 // what a law finds at the end of one holds all the way through.
 part of airdelay
 
-type Call = receive(List<u8>, List<i16>) | tick | dump(Stretch) | mute(Stretch)
+type Call = receive(List<u8>, List<i16>) | tick | dump(Stretch) | mute(Stretch) | rebuild | resume
 
 // Makes a call, and returns the source of what aired if it was a tick.
 fn Delay.make_call(edit self, call: Call) -> Source? {
@@ -26,6 +26,8 @@ fn Delay.make_call(edit self, call: Call) -> Source? {
     }
     :dump(stretch) => _ = @dump(stretch) catch _ { return none }
     :mute(stretch) => _ = @mute(stretch) catch _ { return none }
+    :rebuild => @rebuild()
+    :resume => @resume()
     :tick => {
       @tick()
       return @output().source
@@ -126,6 +128,8 @@ fn Delay.follow_call(edit self, call: Call, cut: Frame, edit fate: Fate) {
       _ = @mute(stretch) catch _ { return }
       if stretch == fate.stretch { fate.is_muted = true }
     }
+    :rebuild => @rebuild()
+    :resume => @resume()
     :tick => @tick()
   }
 }
@@ -323,23 +327,34 @@ fn margin_comes_back(edit delay: Delay, program: [Frame]) -> Bool fails Rejected
   delay.tags.size >= min(delay.full_margin, start + ticks / ticks_each)
 }
 
+// A tick with a frame, or one of the commands that don't start the pace afresh.
+type Cue = frame(Frame) | rebuild | resume
+
 // However the pauses fall, those ticks cost no more than one `delay` in all. That holds from any
 // tick after the cut has aired, and for any number of the missing frames.
-fn margin_keeps_pace(edit delay: Delay, program: [Frame]) -> Bool fails Rejected {
+fn margin_keeps_pace(edit delay: Delay, program: [Cue]) -> Bool fails Rejected {
   require delay.is_unbroken()
 
   claim if succeeds { result }
 
   start = delay.tags.size
   ticks_each = delay.pacer.spacing + 2 * delay.pacer.patience + 2
-  for ticks, shot in program {
+  var ticks = 0
+  for cue in program {
     invariant delay.tags.size == delay.full_margin
       or ticks - (delay.tags.size - start) * ticks_each <= delay.lag
 
-    _ = delay.pass_through(shot)
+    match cue {
+      :frame(shot) => {
+        _ = delay.pass_through(shot)
+        ticks += 1
+      }
+      :rebuild => delay.rebuild()
+      :resume => delay.resume()
+    }
   }
 
-  due = max(program.size - delay.full_margin, 0) / ticks_each
+  due = max(ticks - delay.full_margin, 0) / ticks_each
   delay.tags.size >= min(delay.full_margin, start + due)
 }
 
@@ -362,7 +377,7 @@ fn stutters_needlessly(settings: Settings, take holding: Frame, calls: [Call]) -
       and delay.now + calm_at + 1 < due
 
     keeps_promises = match call {
-      :receive(_, _) => true
+      :receive(_, _) | :rebuild | :resume => true
       :dump(stretch) | :mute(stretch) => stretch.to > delay.next_number()  // It will be refused.
       :tick => 0 < waiting <= delay.full_margin and delay.number_at(0) + waiting > delay.now
     }
