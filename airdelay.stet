@@ -197,6 +197,8 @@ pub fn Delay.new(settings: Settings, take holding: Frame) -> Delay {
   claim result.pacer.spacing == settings.rate.ticks_covering(settings.spacing)
   claim result.pacer.patience == settings.rate.ticks_covering(settings.patience)
   claim result.pacer.calm == settings.calm and result.grain == settings.grain
+  claim result.floor == min(settings.rate.ticks_covering(settings.floor), result.full_margin)
+  claim result.dwell == settings.rate.ticks_covering(settings.dwell)
 
   full_margin = Size.of(settings.rate.ticks_covering(settings.delay))
     else panic("the delay is too long to fit in memory")
