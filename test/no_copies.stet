@@ -52,6 +52,16 @@ fn main() -> u8 {
     times.get_or_insert("late dump", []).push(time(() => { _ = delay.dump(delay.last(1s)) }))
   }
 
+  // Each of these rounds starts with nothing waiting, so its rebuild brings on a cover.
+  for _ in 0..rounds {
+    times.get_or_insert("rebuild", []).push(time(() => delay.rebuild()))
+    _ = delay.receive(edit frame)
+    taken = time(() => delay.tick())
+    if delay.countdown() is not none { times.get_or_insert("cover tick", []).push(taken) }
+    times.get_or_insert("resume", []).push(time(() => delay.resume()))
+    while delay.protection() > 0s { delay.tick() }
+  }
+
   Console.print("a copy: {quickest_copy}")
   var quick = 0
   for name, all_taken in times {
@@ -60,6 +70,6 @@ fn main() -> u8 {
     if median < quickest_copy / 2 { quick += 1 }
   }
 
-  // All eight kinds of call have to have been made.
-  if quick == 8 { 0 } else { 1 }
+  // All eleven kinds of call have to have been made.
+  if quick == 11 { 0 } else { 1 }
 }
