@@ -53,6 +53,8 @@ fn airs_after_dump(edit delay: Delay, stretch: Stretch, calls: [Call]) -> Bool f
   for call in calls {
     invariant stretch.to <= delay.next_number()
     invariant every i in 0..delay.tags.size { not stretch.has(delay.number_at(i)) }
+
+    // A dumped frame that was on air stays withdrawn until the next takes its place.
     invariant if stretch.has(delay.aired_tag.number) { delay.source is :holding }
 
     _ = delay.make_call(call)

@@ -74,9 +74,11 @@ pub fn Ring.remove_range(edit self, from: Int, to: Int) {
 
   gap = to - from
   for index in to..@size {
-    // The older items stay put, those that are done have moved up, and the rest are yet to move.
+    // The older items stay put, and those that are done have moved up.
     invariant every i in 0..from { identical(@at(i), (old self).at(i)) }
     invariant every i in from..index - gap { identical(@at(i), (old self).at(i + gap)) }
+
+    // The rest are yet to move.
     invariant every i in index..@size { identical(@at(i), (old self).at(i)) }
 
     // Where each slot ends up depends only on the indexes, and not on what the ring holds.
