@@ -1,5 +1,5 @@
 # airdelay
-A broadcast safety delay, as a Stet package. It runs a live program a few seconds late, so that an operator can dump or mute a stretch before it airs. After a dump, it wins the time back by repeating frames where movement and sound are lowest. Frames and their audio wait in a ring of buffers that are swapped in and out, so no picture is copied.
+A broadcast safety delay, as a Stet package. It runs a live program a few seconds late, so that an operator can dump or mute a stretch before it airs. After a dump, it wins the time back by repeating frames where movement and sound are lowest. It can also cover with a holding frame, so that the program never airs unprotected. Frames and their audio wait in a ring of buffers that are swapped in and out, so no picture is copied.
 
 Add it with `stet add DIR studio/airdelay`, where DIR is this folder.
 
@@ -33,13 +33,16 @@ The package has no clock of its own. On each of your ticks, `receive` the frame 
 
 | Call | What it does |
 |-|-|
-| `Delay.new(settings, holding)` | Allocates every buffer: about one frame for each tick of the delay. The holding frame airs until the first frame has had the whole delay, and whenever there's nothing else. |
+| `Delay.new(settings, holding)` | Allocates every buffer: about one frame for each tick of the delay. The holding frame airs until the first frame has had the whole delay, during a cover, and whenever there's nothing else. |
 | `receive(edit frame)` | Takes a frame, leaves a spare in its place, and returns its number. It fails if the picture isn't the holding picture's size, or if a frame has already come in on this tick. Sound can be any length. |
 | `tick()` | Chooses what goes out: the next frame, a repeat or the holding frame. |
 | `output()` | Lends that picture and sound, and gives their `source` and the `protection`. |
 | `protection()` | Returns how much of the program is waiting, and so can still be dumped. |
 | `last(span)` | Returns the last `span` of the program: all that came in during that time, and if a dropout or a dump has left it short, enough older waiting frames to make it up. For any other, write `Stretch { from, to }` with frame numbers. It leaves out `to`, which has to be one more than the last frame that you mean. |
 | `dump(stretch)`, `mute(stretch)` | Skips the stretch's waiting frames, or erases their sound. The result is `:in_time(frames)`, or `:late(frames)` if the output had already reached the stretch. If the stretch runs into the future, they fail and change nothing. |
+| `rebuild()` | Wins the whole delay back at once. Every frame must wait the whole `delay`, until one that came in after the latest `rebuild` has aired. So every cut and dropout before that frame is covered. |
+| `resume()` | Calls a rebuild off, and otherwise does nothing. The `floor` and the `dwell` still hold, and the program's first frame still waits the whole `delay`. |
+| `countdown()` | Returns how many more ticks will choose the holding frame if no command follows, as a time that's rounded down. It's none unless the output is the holding frame and a frame is waiting. |
 
 | Setting | What it means |
 |-|-|
@@ -49,8 +52,14 @@ The package has no clock of its own. On each of your ticks, `receive` the frame 
 | `calm` (768) | The most that a still, quiet frame's movement and loudness add up to. Movement is the mean of how far each of the picture's 8-bit samples changes beyond `grain`, in 256ths of a level, and loudness is the sound's peak: the largest magnitude of any of its 16-bit samples, or 0 if it has none. So one click makes a frame loud. Raise `calm` for a noisy room. |
 | `grain` (4) | How many levels, from 0 to 255, a sample may change by between frames without counting as movement. So a slow fade can count as still, and a noisier camera needs a higher `grain`. |
 | `patience` (3s) | How long to wait for a calm frame, before settling for a busy one in as long again. A calm frame that has already come in is waited for even then, if the pace allows. |
+| `floor` (0s) | No frame airs sooner than this after it came in. One that's longer than `delay` counts as `delay`. |
+| `dwell` (1s) | The least time that a cover leaves the holding frame up, unless a frame has waited the whole `delay`. |
 
-**The pace of recovery** is `spacing`, twice `patience` and two ticks for each missing frame. Repeats start when the cut reaches the air. Count from any tick after the latest cut or dropout has aired, with a frame on every tick and no more dumps or mutes. From there, n missing frames come back within n times the pace, plus one `delay` in all for waiting for pauses. If a calm frame would air too late for that, a busy one is repeated first.
+**A cover** starts on any tick when the oldest waiting frame hasn't waited as long as it must: the `floor`, or the whole `delay` in a rebuild. So it falls on the cut or the dropout itself. The holding frame goes out with its own sound, while frames go on coming in. It ends once that frame has waited long enough, and the ticks just before have chosen the holding frame for `dwell` in a row. Ticks with nothing waiting count toward that, but neither start a cover nor end one. A frame that has waited the whole `delay` airs whatever the `dwell`. Repeats then win back the rest.
+
+**At the floor, one lost frame can bring up the holding frame for a whole `dwell`.**
+
+**The pace of recovery** is `spacing`, twice `patience` and two ticks for each missing frame. Repeats start when the cut reaches the air. Count from any tick after the latest cut or dropout has aired, with a frame on every tick and no more dumps or mutes. From there, n missing frames come back within n times the pace, plus one `delay` in all for waiting for pauses. If a calm frame would air too late for that, a busy one is repeated first. A frame that a cover wins counts toward the pace, and neither `rebuild` nor `resume` starts it afresh.
 
 ## What's proved
 These hold for any frames, any frame rate and any order of calls, with each span rounded up to whole ticks. proved.stet has the laws about whole sessions.
@@ -58,26 +67,30 @@ These hold for any frames, any frame rate and any order of calls, with each span
 - After a dump, however late, `receive` never hands back a picture or a sound of that stretch as a spare, and after a mute, never a sound. Neither can reach the spare that you already hold, so don't `receive` a frame that you only partly captured.
 - Every frame that's received and isn't dumped airs, in order, and no later than `delay` after it came in. The first to air waits just that long.
 - A frame airs with the picture and the sound that it came in with, or as much silence if it was muted.
-- Each tick's output is the next frame, the latest frame again or the holding frame. A tick chooses the holding frame only if nothing is waiting, or the first frame hasn't had its delay.
+- Each tick's output is the next frame, the latest frame again or the holding frame. With no `floor` and no `rebuild`, a tick chooses the holding frame only if nothing is waiting, or the first frame hasn't had its delay.
+- No frame airs until it has waited the `floor`, or the whole `delay` during a rebuild.
+- While a frame is waiting, a tick chooses the holding frame just when the rules for a cover say so, or the first frame hasn't had its delay. Such a tick spends no patience, and doesn't count for the spacing.
+- There's a countdown just when the output is the holding frame and a frame is waiting. If no command follows, that frame airs exactly when the countdown said, whether or not more come in.
+- `rebuild` and `resume` leave the output and the waiting frames alone.
 - Repeats never come closer together than the spacing. A frame is repeated at most once, on the tick after it first airs.
 - The protection that's reported is all that's waiting. `dump(last(protection()))` is in time, catches that much and leaves nothing, for any delay of under 36,000 years.
 - `last` reaches just as far back as is said above, and a dump or a mute reports just how many of its stretch's frames were waiting.
-- From any tick after the latest cut or dropout has aired, the margin comes back at the pace of recovery, and at most one `delay` behind it, however busy the program is and however its pauses fall. Only waiting for a calm frame puts it behind. That needs a frame on every tick, and no more commands.
-- Each frame is scored as it comes in, from its own sound and the program's picture before it, even if that's dumped later. Going by those scores, the search for a repeat never picks a frame if a calmer one is waiting within both the spacing and what's left of twice `patience`. It picks a calm frame if no calmer one is waiting within the spacing. It picks a busy frame only once its patience has run out, and never while a calm one is waiting, unless waiting until that had aired would put the recovery more than one `delay` behind its pace.
+- From any tick after the latest cut or dropout has aired, the margin comes back at the pace of recovery, and at most one `delay` behind it, however busy the program is and however its pauses fall. Only waiting for a calm frame puts it behind. That needs a frame on every tick, and no more dumps or mutes. A `rebuild` or a `resume` before any tick's frame still leaves it at most one `delay` behind.
+- Each frame is scored as it comes in, from its own sound and the program's picture before it, even if that's dumped later. Going by those scores, the search for a repeat never picks a frame if a calmer one is waiting within both the spacing and what's left of twice `patience`. Outside a cover, it picks a calm frame if no calmer one is waiting within the spacing. It picks a busy frame only once its patience has run out, and never while a calm one is waiting, unless waiting until that had aired would put the recovery more than one `delay` behind its pace.
 - A frame's loudness is just its peak, so silent channels never make it seem quieter. A waiting frame that's muted has a loudness of 0.
 - A picture of any size has no movement if none of its samples changes by more than `grain`.
-- `receive`, `tick`, `output`, `dump` and `mute` never allocate, so they make no new picture. Nor do they change the picture of a frame that's waiting or on air, or the holding one, and `receive` hands back its spare untouched or wiped.
+- `receive`, `tick`, `output`, `dump`, `mute`, `rebuild`, `resume` and `countdown` never allocate, so they make no new picture. Nor do they change the picture of a frame that's waiting or on air, or the holding one, and `receive` hands back its spare untouched or wiped.
 - No index or sum can fail. It can still panic if the delay is too long to fit in memory or in a Duration, or after 2^56 ticks. Your own code panics if it makes a negative span, a `Rate` that's out of range, or a `Stretch` that runs backward or starts below 0.
 
 The proofs stop at `output`. Ticking on time is up to you, and no command can take back what you've already sent to air.
 
 ## What's only tested
 - The score for movement when some sample changes by more than `grain`, and that the others then add nothing to it. A picture of over 256 KiB is sampled, so a small movement can be missed. Blocks of an eighth of its width and height are tested to be seen, at 16 common resolutions in seven layouts.
-- That no picture is copied into a buffer that already exists. The model checks what every spare holds, and test/no_copies.stet checks that a `receive`, each kind of tick, and a dump or a mute, in time or late, typically takes less than half as long as one copy of a 64 MiB picture. It would miss a copy on a rarer path.
+- That no picture is copied into a buffer that already exists. The model checks what every spare holds, and test/no_copies.stet checks that a `receive`, each kind of tick, a `rebuild`, a `resume`, and a dump or a mute, in time or late, typically takes less than half as long as one copy of a 64 MiB picture. It would miss a copy on a rarer path.
 - That a spare is blank or has aired.
 - That repeats land in a program's pauses with the default `calm`, and only on the demo's simulated studio and the shows in tests/show.tests.
 
-tests/rules.tests also runs generated sessions against a plain model, at 23.976, 25, 29.97, 59.94 and generated frame rates, and with spans that aren't whole ticks.
+tests/rules.tests also runs generated sessions against a plain model, at 23.976, 25, 29.97, 59.94 and generated frame rates, with and without covers, and with spans that aren't whole ticks.
 
 ## Speed
 bench/main.stet times three minutes at 59.94 frames a second, with 16 channels of sound and a delay of seven seconds. On one x86-64 core, a tick's calls typically take 150 µs for HD and 240 µs for UHD. The slowest tick took 1.4 ms for HD and 5 ms for UHD, and muting all seven seconds takes 2 ms.
