@@ -75,7 +75,7 @@ These hold for any frames, any frame rate and any order of calls, with each span
 - Repeats never come closer together than the spacing. A frame is repeated at most once, on the tick after it first airs.
 - The protection that's reported is all that's waiting. `dump(last(protection()))` is in time, catches that much and leaves nothing, for any delay of under 36,000 years.
 - `last` reaches just as far back as is said above, and a dump or a mute reports just how many of its stretch's frames were waiting.
-- From any tick after the latest cut or dropout has aired, the margin comes back at the pace of recovery, and at most one `delay` behind it, however busy the program is and however its pauses fall. Only waiting for a calm frame puts it behind. That needs a frame on every tick, and no more dumps or mutes. A `rebuild` or a `resume` before any tick's frame still leaves it at most one `delay` behind.
+- From any tick after the latest cut or dropout has aired, the margin comes back at the pace of recovery, and at most one `delay` behind it, however busy the program is and however its pauses fall. Only waiting for a calm frame puts it behind. That's proved for a frame on every tick, and no more commands. A `rebuild` or a `resume` before any tick's frame still leaves it at most one `delay` behind.
 - Each frame is scored as it comes in, from its own sound and the program's picture before it, even if that's dumped later. Going by those scores, the search for a repeat never picks a frame if a calmer one is waiting within both the spacing and what's left of twice `patience`. Outside a cover, it picks a calm frame if no calmer one is waiting within the spacing. It picks a busy frame only once its patience has run out, and never while a calm one is waiting, unless waiting until that had aired would put the recovery more than one `delay` behind its pace.
 - A frame's loudness is just its peak, so silent channels never make it seem quieter. A waiting frame that's muted has a loudness of 0.
 - A picture of any size has no movement if none of its samples changes by more than `grain`.
