@@ -17,6 +17,8 @@ None.
 11. No frame airs until I've had my `floor` to dump it, or my whole `delay` during a rebuild.
 12. A cover lasts just as long as my `floor`, my `dwell` and my rebuild need, and no longer.
 13. If I give no more commands, the program is back exactly when the countdown said.
+14. No picture stays frozen for longer than my `freeze`.
+15. A freeze changes nothing else. Every frame airs on the same tick as without it, and the sound, the source, the protection and the countdown are the same.
 
 ## Other rules
 - Every span, in the settings or in `last`, is rounded up to whole ticks. Protection is rounded down to the microsecond.
@@ -31,6 +33,7 @@ None.
 - A frame that's received before `rebuild`, even on the same tick, doesn't end that rebuild.
 - Covers and rebuilds go by what each tick chose. If a late dump puts the holding frame in a frame's place, that tick doesn't count toward the `dwell`, and the frame still ends its cover or rebuild. There's a countdown then if a frame is waiting, which is 0 unless the next tick will start a cover.
 - A late dump or mute still acts on the part of its stretch that's waiting, and on the frame that the latest tick chose: `output` then gives the holding frame, or silence. That frame isn't counted as caught, since it may have aired.
+- By rule 1, a dumped picture is never frozen. A late dump that names the frame that aired last ends its freeze at once, even between ticks, or keeps it from starting. No older picture takes its place, so the holding picture goes out until the program is back. A mute leaves a freeze alone.
 - A frame's movement is measured as it comes in, from the newest waiting picture, or with none waiting from the frame that aired last. It's never measured from the holding picture. The very first is measured from zeros.
 - Neither a dump nor a mute can be undone. A muted frame counts as quiet when repeats are chosen.
 - A spare holds an old frame that has aired, or zeros, and never one that a dump has named, even a late one. Its sound has that old frame's length, and is erased if a mute has named it. No other spare is wiped or silenced.
