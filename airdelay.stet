@@ -47,6 +47,10 @@ pub data Settings {
   // The least time that a cover leaves the holding frame up, so that it doesn't look like a fault.
   // A frame that has waited the whole `delay` airs anyway.
   dwell: Span = 1s,
+
+  // How long the picture that aired last stays up in place of the holding picture, unless it's
+  // dumped. The sound and the source are still the holding frame's.
+  freeze: Span = 0s,
 }
 
 // A picture of 8-bit samples, and the sound that goes with it, both in any layout. It's unique so
@@ -61,7 +65,7 @@ pub fn Frame.blank(picture_size: Size, sound_size: Size) -> Frame {
 // What goes out on one tick. The picture and the sound are borrowed from the delay.
 pub data Output { source: Source, picture: [u8], sound: [i16], protection: Duration }
 
-// Where an output came from, with the frame's number if it has one.
+// Where an output came from, with the frame's number if it has one. A freeze counts as `holding`.
 pub type Source = fresh(Int) | repeat(Int) | holding
 
 // Why a frame wasn't received.
@@ -102,6 +106,7 @@ pub type Delay {
   full_margin: Size,  // The delay that was asked for, in ticks.
   floor: Size,        // The fewest ticks that any frame waits.
   dwell: Ticks,
+  freeze: Ticks,
   grain: u8,
   holding: Frame,
   pacer: Pacer,
@@ -169,6 +174,7 @@ pub type Delay {
       and @full_margin == old @full_margin
       and @floor == old @floor
       and @dwell == old @dwell
+      and @freeze == old @freeze
       and @grain == old @grain
       and @pacer.spacing == old @pacer.spacing
       and @pacer.patience == old @pacer.patience
@@ -199,6 +205,7 @@ pub fn Delay.new(settings: Settings, take holding: Frame) -> Delay {
   claim result.pacer.calm == settings.calm and result.grain == settings.grain
   claim result.floor == min(settings.rate.ticks_covering(settings.floor), result.full_margin)
   claim result.dwell == settings.rate.ticks_covering(settings.dwell)
+  claim result.freeze == settings.rate.ticks_covering(settings.freeze)
 
   full_margin = Size.of(settings.rate.ticks_covering(settings.delay))
     else panic("the delay is too long to fit in memory")
@@ -213,6 +220,7 @@ pub fn Delay.new(settings: Settings, take holding: Frame) -> Delay {
     full_margin,
     floor: min(settings.rate.ticks_covering(settings.floor), full_margin),
     dwell: settings.rate.ticks_covering(settings.dwell),
+    freeze: settings.rate.ticks_covering(settings.freeze),
     grain: settings.grain,
     holding,
     pacer: Pacer.new(
@@ -297,14 +305,15 @@ pub fn Delay.tick(edit self) {
         and number == (old self).number_at(0)
         and output.shows((old self).frames.at(0))
       :repeat(number) => number == old @aired_tag.number and output.shows(old @aired)
-      :holding => output.shows(old @holding)
+      :holding => output.sound == old @holding.sound
+        and output.picture == if @is_frozen() { old @aired.picture } else { old @holding.picture }
     }
   }
 
   claim @tags.size == old @tags.size - Int(@source is :fresh(_))
   claim every i in 0..@tags.size { @holds_same(i, old self, i + Int(@source is :fresh(_))) }
 
-  // The holding picture airs only if there's no frame, or the oldest has to be covered.
+  // The holding frame is chosen only if there's no frame, or the oldest has to be covered.
   claim @source is :repeat(_)
     or (@source is :holding) == (old @tags.size == 0 or (old self).must_cover())
 
@@ -360,14 +369,19 @@ pub fn Delay.tick(edit self) {
 }
 
 // Returns what the latest tick chose to air. If that frame has since been muted it's silent, and if
-// it has been dumped the holding frame takes its place.
+// it has been dumped the holding frame takes its place. In a freeze, the holding frame's sound goes
+// out with the picture that aired last.
 pub fn Delay.output(self) -> Output {
   claim never allocates
   claim result.source == @source and result.protection == @protection()
-  claim if @source is :holding { result.shows(@holding) }
+  claim if @source is :holding and not @is_frozen() { result.shows(@holding) }
+  claim if @is_frozen() {
+    result.picture == @aired.picture and result.sound == @holding.sound
+  }
 
   frame = if @source is :holding { @holding } else { @aired }
-  Output { source: @source, picture: frame.picture, sound: frame.sound, protection: @protection() }
+  picture = if @is_frozen() { @aired.picture } else { frame.picture }
+  Output { source: @source, picture, sound: frame.sound, protection: @protection() }
 }
 
 // Returns how much of the program is waiting to air.
@@ -578,6 +592,13 @@ fn Delay.cover_left(self) -> Size {
 // Returns how many ticks the next frame to air has to have waited.
 fn Delay.least_wait(self) -> Size {
   if @aired_tag.number < @full_wait_until { @full_margin } else { @floor }
+}
+
+// Whether the picture that aired last stands in for the holding one. A dumped picture never does,
+// even if it has aired once.
+fn Delay.is_frozen(self) -> Bool {
+  has_picture = @aired_tag.number >= 0 and not @aired_tag.is_dumped
+  @source is :holding and has_picture and 0 < @held <= @freeze
 }
 
 // Returns the range of positions in the rings at which a stretch's frames are waiting.

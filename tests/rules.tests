@@ -27,6 +27,7 @@ data Setup {
   grain: u8,
   floor: Few = 0,
   dwell: Few = 0,
+  freeze: Few = 0,
 }
 
 fn Setup.time_of(self, ticks: Int) -> Duration {
@@ -89,6 +90,7 @@ type Model {
   chosen: List<Source> = [],  // What each tick chose.
   is_covering: Bool = false,
   covers: Int = 0,
+  frozen_ticks: Int = 0,
   due_back: Int? = none,  // The tick that a countdown has named, if no command has followed.
   since_rebuild: List<Int>? = none,  // During a rebuild, the frames that have come in since.
 }
@@ -125,6 +127,21 @@ fn Model.is_cover_due(self) -> Bool {
   if @aired.is_empty() or @since_rebuild is not none or waited < @setup.floor { return true }
   held = @chosen.last_items(@setup.dwell).count(source => source is :holding)
   @is_covering and held < @setup.dwell
+}
+
+// Returns the picture that has to stand in for the holding one, if any.
+fn Model.frozen_picture(self) -> List<u8>? {
+  last = try @aired.last()
+  is_recent = @chosen.last_items(@setup.freeze + 1).any(source => source is not :holding)
+  if @source is :holding and is_recent and not @dumped.has(last.number) {
+    last.picture
+  } else {
+    none
+  }
+}
+
+fn Model.holding_shot(self) -> Shot {
+  Shot { ..holding, picture: @frozen_picture() else holding.picture }
 }
 
 fn Model.check_tick(edit self, output: Output) {
@@ -168,12 +185,14 @@ fn Model.check_tick(edit self, output: Output) {
       expect @repeats.all(tick => @now - tick >= @setup.spacing)
       @repeats.push(@now)
     }
-    :holding => expect holding.is_shown_by(output)
+    :holding => {}  // Its picture is checked below, once this tick has been counted.
   }
 
   expect output.protection == @setup.time_of(@waiting.size) and @waiting.size <= @setup.delay
   @source = output.source
   @chosen.push(output.source)
+  if output.source is :holding { expect @holding_shot().is_shown_by(output) }
+  if @frozen_picture() is not none { @frozen_ticks += 1 }
   @now += 1
   @has_input = false
   expect not @is_overdue(@now, @waiting.size)
@@ -200,7 +219,7 @@ fn Model.check_command(edit self, stretch: Stretch, caught: Caught, is_dump: Boo
 
 // The output can be read at any time, and not only straight after a tick.
 fn Model.check_output(self, output: Output) {
-  shot = if @source is :holding { holding } else { @aired[@aired.size - 1] }
+  shot = if @source is :holding { @holding_shot() } else { @aired[@aired.size - 1] }
   expect output.source == @source and shot.is_shown_by(output)
   expect output.protection == @setup.time_of(@waiting.size)
 }
@@ -234,6 +253,7 @@ fn Session.new(setup: Setup) -> Session {
     grain: setup.grain,
     floor: setup.span_for(setup.floor),
     dwell: setup.span_for(setup.dwell),
+    freeze: setup.span_for(setup.freeze),
   }
 
   Session {
@@ -419,6 +439,7 @@ test "so does a long one with many covers" {
     grain: 4,
     floor: each(0, 2, 5, 9),
     dwell: each(0, 3, 9),
+    freeze: each(0, 2),
   })
 
   var rng = random.new(7)
@@ -436,6 +457,7 @@ test "so does a long one with many covers" {
   }
 
   expect session.model.covers > 20
+  if session.model.setup.freeze > 0 { expect session.model.frozen_ticks > 20 }
   session.recover(tick => u8.wrap(-tick))
   session.drain()
 }
