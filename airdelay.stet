@@ -154,6 +154,9 @@ pub type Delay {
   claim every i in 0..@tags.size { @number_at(i) + (@tags.size - i) <= @next_number() }
   claim @aired_tag.number + @tags.size < @next_number()
 
+  // A dumped frame leaves the queue, so any that airs can be frozen until a later dump names it.
+  claim every i in 0..@tags.size { not @tags.at(i).is_dumped }
+
   // The pictures are all one size, so each can be compared with the one before.
   claim @aired.picture.size == @holding.picture.size
   claim every i in 0..@frames.size { @frames.at(i).picture.size == @holding.picture.size }

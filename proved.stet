@@ -12,6 +12,15 @@ fn Delay.make_call(edit self, call: Call) -> Source? {
   claim if result is some(:repeat(number)) { old @can_repeat and old @source == :fresh(number) }
   claim if @can_repeat { @source == (result else old @source) }
   claim if @can_repeat and result is none { old @can_repeat }
+  claim @freeze == old @freeze and identical(@holding, old @holding)
+  claim if result is some(:fresh(_)) {
+    not @aired_tag.is_dumped
+  } else {
+    is_named = call is :dump(stretch) and (old self).reaches(stretch, @aired_tag.number)
+    @aired_tag.is_dumped == (old @aired_tag.is_dumped or is_named)
+      and @aired.picture == old @aired.picture
+  }
+
   claim every i in 0..old @tags.size {
     number = (old self).number_at(i)
     @is_waiting(number)
@@ -45,7 +54,8 @@ fn Output.is_from(self, stretch: Stretch) -> Bool {
   @source is :fresh(number) | :repeat(number) and stretch.has(number)
 }
 
-// Once a stretch has been dumped, the output never gives any of it, whenever it's read.
+// Once a stretch has been dumped, the output never gives any of it, whenever it's read. A freeze
+// isn't labeled with its frame, so the source alone doesn't show that.
 fn airs_after_dump(edit delay: Delay, stretch: Stretch, calls: [Call]) -> Bool fails NotReceived {
   claim if succeeds { not result }
 
@@ -55,12 +65,16 @@ fn airs_after_dump(edit delay: Delay, stretch: Stretch, calls: [Call]) -> Bool f
     invariant every i in 0..delay.tags.size { not stretch.has(delay.number_at(i)) }
 
     // A dumped frame that was on air stays withdrawn until the next takes its place.
-    invariant if stretch.has(delay.aired_tag.number) { delay.source is :holding }
+    invariant if stretch.has(delay.aired_tag.number) {
+      delay.source is :holding and delay.aired_tag.is_dumped
+    }
 
     _ = delay.make_call(call)
   }
 
-  delay.output().is_from(stretch)
+  output = delay.output()
+  output.is_from(stretch)
+    or (stretch.has(delay.aired_tag.number) and output.picture != delay.holding.picture)
 }
 
 // Once a stretch has been muted, whatever the output gives of it is silent, whenever it's read.
@@ -381,6 +395,58 @@ fn misses_countdown(edit delay: Delay, calls: [Call]) -> Bool {
   }
 
   delay.rate.span_of(ticks) > promised
+}
+
+// The holding frame always has its own sound. For the first `freeze` of its ticks in a row, it has
+// the picture that aired last, if there is one and no dump has named it. Otherwise it has its own.
+fn freezes_wrongly(settings: Settings, holding: Frame, calls: [Call]) -> Bool {
+  claim not result
+
+  freeze = settings.rate.ticks_covering(settings.freeze)
+  var delay = Delay.new(settings, Frame { picture: holding.picture, sound: holding.sound })
+  var latest = -1, latest_picture = List<u8>(), can_freeze = false, in_a_row = 0
+  for call in calls {
+    invariant freeze == delay.freeze and identical(delay.holding, holding)
+    invariant latest == delay.aired_tag.number and in_a_row == delay.held
+    invariant can_freeze == (latest >= 0 and not delay.aired_tag.is_dumped)
+    invariant if can_freeze {
+      latest_picture == delay.aired.picture and (delay.source is :holding) == (in_a_row > 0)
+    }
+
+    if call is :dump(stretch) and delay.reaches(stretch, latest) { can_freeze = false }
+    source = delay.make_call(call) else continue
+    in_a_row = if source is :holding { in_a_row + 1 } else { 0 }
+    if source is :fresh(number) {
+      latest = number
+      latest_picture = copy delay.output().picture
+      can_freeze = true
+    }
+  }
+
+  output = delay.output()
+  picture = if can_freeze and in_a_row <= freeze { latest_picture } else { holding.picture }
+  output.source is :holding and (output.picture != picture or output.sound != holding.sound)
+}
+
+// Between one frame of the program and the next, viewers see something other than the holding
+// picture on no more than `freeze` of ticks, whatever the operator does.
+fn stays_frozen(settings: Settings, take holding: Frame, calls: [Call]) -> Bool {
+  claim not result
+
+  limit = settings.rate.ticks_covering(settings.freeze)
+  var delay = Delay.new(settings, holding), frozen_ticks = 0
+  for call in calls {
+    invariant limit == delay.freeze and frozen_ticks <= min(delay.held, limit)
+
+    source = delay.make_call(call) else continue
+    if source is not :holding {
+      frozen_ticks = 0
+    } else if delay.output().picture != delay.holding.picture {
+      frozen_ticks += 1
+    }
+  }
+
+  frozen_ticks > limit
 }
 
 // A repeat comes on the tick after its frame first aired, so no frame is repeated twice.
