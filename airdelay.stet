@@ -450,17 +450,7 @@ pub fn Delay.dump(edit self, stretch: Stretch) -> Caught fails NotReceived {
   @tags.remove_range(from, to)
 
   // Those frames are spares now, and so are any of the stretch that have left the air.
-  spec unmarked = self
-  for index in @tags.size..@tags.capacity() {
-    invariant every i in 0..@tags.size { @holds_same(i, unmarked, i) }
-    invariant every i in 0..@tags.capacity() {
-      tag = unmarked.tags.slot(i)
-      is_marked = @tags.size <= i < index and stretch.has(tag.number)
-      identical(@tags.slot(i), Tag { ..tag, is_dumped: tag.is_dumped or is_marked })
-    }
-
-    if stretch.has(@tags.slot(index).number) { @tags.slot(index).is_dumped = true }
-  }
+  mark_spares(edit @tags, stretch)
 
   // The caller may not have aired the latest tick's frame yet.
   if stretch.has(@aired_tag.number) {
@@ -500,28 +490,10 @@ pub fn Delay.mute(edit self, stretch: Stretch) -> Caught fails NotReceived {
 
   (from, to) = @locate(stretch)
   @lag = 0  // The pace is only promised from the latest command.
-  for index in from..to {
-    invariant every i in 0..@tags.size {
-      if from <= i < index { @holds_muted(i, old self) } else { @holds_same(i, old self, i) }
-    }
-
-    @frames.at(index).sound.fill(0)
-    @tags.at(index).loudness = 0
-  }
+  mute_waiting(edit @frames, edit @tags, from, to)
 
   // The frames that have left the air are spares, whose sound a partial capture would bring back.
-  spec unmuted = self
-  for index in @tags.size..@tags.capacity() {
-    invariant every i in 0..@tags.capacity() {
-      if @tags.size <= i < index and stretch.has(@tags.slot(i).number) {
-        @frames.slot(i).is_muted(unmuted.frames.slot(i))
-      } else {
-        identical(@frames.slot(i), unmuted.frames.slot(i))
-      }
-    }
-
-    if stretch.has(@tags.slot(index).number) { @frames.slot(index).sound.fill(0) }
-  }
+  mute_spares(edit @frames, @tags, stretch)
 
   // The caller may not have aired the latest tick's frame yet.
   if stretch.has(@aired_tag.number) {
@@ -550,6 +522,52 @@ pub fn Delay.resume(edit self) {
   claim identical(self, Delay { ..old self, full_wait_until: @full_wait_until })
 
   @full_wait_until = 0
+}
+
+fn mark_spares(edit tags: Ring<Tag>, dumped: Stretch) {
+  for index in tags.size..tags.capacity() {
+    invariant every i in 0..tags.capacity() {
+      tag = (old tags).slot(i)
+      is_marked = tags.size <= i < index and dumped.has(tag.number)
+      identical(tags.slot(i), Tag { ..tag, is_dumped: tag.is_dumped or is_marked })
+    }
+
+    if dumped.has(tags.slot(index).number) { tags.slot(index).is_dumped = true }
+  }
+}
+
+fn mute_waiting(edit frames: Ring<Frame>, edit tags: Ring<Tag>, from: Size, to: Size) {
+  require from <= to <= tags.size, frames.size == tags.size, frames.capacity() == tags.capacity()
+
+  for index in from..to {
+    invariant every i in 0..tags.capacity() {
+      (frame, tag) = ((old frames).slot(i), (old tags).slot(i))
+      if from <= i < index {
+        frames.slot(i).is_muted(frame) and identical(tags.slot(i), Tag { ..tag, loudness: 0 })
+      } else {
+        identical(frames.slot(i), frame) and identical(tags.slot(i), tag)
+      }
+    }
+
+    frames.at(index).sound.fill(0)
+    tags.at(index).loudness = 0
+  }
+}
+
+fn mute_spares(edit frames: Ring<Frame>, tags: Ring<Tag>, muted: Stretch) {
+  require frames.capacity() == tags.capacity()
+
+  for index in tags.size..tags.capacity() {
+    invariant every i in 0..tags.capacity() {
+      if tags.size <= i < index and muted.has(tags.slot(i).number) {
+        frames.slot(i).is_muted((old frames).slot(i))
+      } else {
+        identical(frames.slot(i), (old frames).slot(i))
+      }
+    }
+
+    if muted.has(tags.slot(index).number) { frames.slot(index).sound.fill(0) }
+  }
 }
 
 fn Delay.may_repeat(self) -> Bool {

@@ -449,6 +449,29 @@ fn stays_frozen(settings: Settings, take holding: Frame, calls: [Call]) -> Bool 
   frozen_ticks > limit
 }
 
+// A delay and its twin with no freeze, given the same calls, differ only in the picture that goes
+// out with the holding frame's sound.
+fn freeze_changes_more(settings: Settings, holding: Frame, calls: [Call]) -> Bool {
+  claim not result
+
+  no_freeze = Settings { ..settings, freeze: 0s }
+  var delay = Delay.new(settings, Frame { picture: holding.picture, sound: holding.sound })
+  var twin = Delay.new(no_freeze, Frame { picture: holding.picture, sound: holding.sound })
+  for call in calls {
+    invariant identical(twin, Delay { ..delay, freeze: 0 })
+
+    _ = delay.make_call(call)
+    _ = twin.make_call(call)
+  }
+
+  (output, plain) = (delay.output(), twin.output())
+  output.source != plain.source
+    or output.sound != plain.sound
+    or output.protection != plain.protection
+    or delay.countdown() != twin.countdown()
+    or (output.source is not :holding and output.picture != plain.picture)
+}
+
 // A repeat comes on the tick after its frame first aired, so no frame is repeated twice.
 fn repeats_out_of_turn(settings: Settings, take holding: Frame, calls: [Call]) -> Bool {
   claim not result
