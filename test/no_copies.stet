@@ -62,6 +62,23 @@ fn main() -> u8 {
     while delay.protection() > 0s { delay.tick() }
   }
 
+  // Each of these rounds airs one frame, and then freezes it. The holding picture is zeros.
+  delay = Delay.new(Settings { ..settings, freeze: 40ms }, Frame.blank(picture_size, 1))
+  for _ in 0..rounds {
+    frame.picture[0] = 1
+    _ = delay.receive(edit frame)
+    while delay.protection() > 0s { delay.tick() }
+    var is_frozen = false
+    taken = time(() => {
+      delay.tick()
+      is_frozen = delay.output().picture[0] == 1
+    })
+
+    if is_frozen {
+      times.get_or_insert("frozen tick and output", []).push(taken)
+    }
+  }
+
   Console.print("a copy: {quickest_copy}")
   var quick = 0
   for name, all_taken in times {
@@ -70,6 +87,6 @@ fn main() -> u8 {
     if median < quickest_copy / 2 { quick += 1 }
   }
 
-  // All eleven kinds of call have to have been made.
-  if quick == 11 { 0 } else { 1 }
+  // All twelve kinds of call have to have been made.
+  if quick == 12 { 0 } else { 1 }
 }
