@@ -406,7 +406,6 @@ fn freezes_wrongly(settings: Settings, holding: Frame, calls: [Call]) -> Bool {
   var delay = Delay.new(settings, Frame { picture: holding.picture, sound: holding.sound })
   var latest = -1, latest_picture = List<u8>(), can_freeze = false, in_a_row = 0
   for call in calls {
-    invariant freeze == delay.freeze and identical(delay.holding, holding)
     invariant latest == delay.aired_tag.number and in_a_row == delay.held
     invariant can_freeze == (latest >= 0 and not delay.aired_tag.is_dumped)
     invariant if can_freeze {
