@@ -1,5 +1,5 @@
 # airdelay
-A broadcast safety delay, as a Stet package. It runs a live program a few seconds late, so that an operator can dump or mute a stretch before it airs. After a dump, it wins the time back by repeating frames where movement and sound are lowest. It can also cover with a holding frame, so that the program never airs unprotected. Frames and their audio wait in a ring of buffers that are swapped in and out, so no picture is copied.
+A broadcast safety delay, as a Stet package. It runs a live program a few seconds late, so that an operator can dump or mute a stretch before it airs. After a dump, it wins the time back by repeating frames where movement and sound are lowest. It can also cover with a holding frame, so that the program never airs unprotected, and freeze the picture so that a short gap is hardly seen. Frames and their audio wait in a ring of buffers that are swapped in and out, so no picture is copied.
 
 Add it with `stet add DIR studio/airdelay`, where DIR is this folder.
 
@@ -42,7 +42,7 @@ The package has no clock of its own. On each of your ticks, `receive` the frame 
 | `dump(stretch)`, `mute(stretch)` | Skips the stretch's waiting frames, or erases their sound. The result is `:in_time(frames)`, or `:late(frames)` if the output had already reached the stretch. If the stretch runs into the future, they fail and change nothing. |
 | `rebuild()` | Wins the whole delay back at once. Every frame must wait the whole `delay`, until one that came in after the latest `rebuild` has aired. So every cut and dropout before that frame is covered. |
 | `resume()` | Calls a rebuild off, and otherwise does nothing. The `floor` and the `dwell` still hold, and the program's first frame still waits the whole `delay`. |
-| `countdown()` | Returns how many more ticks will choose the holding frame if no command follows, as a time that's rounded down. It's none unless the output is the holding frame and a frame is waiting. |
+| `countdown()` | Returns how many more ticks will choose the holding frame if no command follows, as a time that's rounded down. It's none unless the output's `source` is `:holding` and a frame is waiting. |
 
 | Setting | What it means |
 |-|-|
@@ -54,23 +54,30 @@ The package has no clock of its own. On each of your ticks, `receive` the frame 
 | `patience` (3s) | How long to wait for a calm frame, before settling for a busy one in as long again. A calm frame that has already come in is waited for even then, if the pace allows. |
 | `floor` (0s) | No frame airs sooner than this after it came in. One that's longer than `delay` counts as `delay`. |
 | `dwell` (1s) | The least time that a cover leaves the holding frame up, unless a frame has waited the whole `delay`. |
+| `freeze` (0s) | The longest that the picture which aired last stays up in place of the holding picture. |
 
 **A cover** starts on any tick when the oldest waiting frame hasn't waited as long as it must: the `floor`, or the whole `delay` in a rebuild. So it falls on the cut or the dropout itself. The holding frame goes out with its own sound, while frames go on coming in. It ends once that frame has waited long enough, and the ticks just before have chosen the holding frame for `dwell` in a row. Ticks with nothing waiting count toward that, but neither start a cover nor end one. A frame that has waited the whole `delay` airs whatever the `dwell`. Repeats then win back the rest.
 
 **At the floor, one lost frame can bring up the holding frame for a whole `dwell`.**
 
+**A freeze** shows the program's picture that aired last when a tick chooses the holding frame, for a cover or because nothing is waiting. After `freeze` of such ticks in a row, the holding picture goes out until the program is back. Only a tick that airs a frame of the program starts the count afresh. Only the picture changes: the sound is the holding frame's, the `source` is `:holding`, and the tick counts toward the `dwell` and the countdown, and not as a repeat. There's nothing to freeze before the first frame has aired, or from the moment that a late dump names the one that aired last, so then the holding picture goes out.
+
+**A gap that's just longer than `freeze` still shows the holding picture briefly, whatever the `dwell`.**
+
 **The pace of recovery** is `spacing`, twice `patience` and two ticks for each missing frame. Repeats start when the cut reaches the air. Count from any tick after the latest cut or dropout has aired, with a frame on every tick and no more dumps or mutes. From there, n missing frames come back within n times the pace, plus one `delay` in all for waiting for pauses. If a calm frame would air too late for that, a busy one is repeated first. A frame that a cover wins counts toward the pace, and neither `rebuild` nor `resume` starts it afresh.
 
 ## What's proved
 These hold for any frames, any frame rate and any order of calls, with each span rounded up to whole ticks. proved.stet has the laws about whole sessions.
-- After a dump, `output` never gives a frame of that stretch, and after a mute, whatever it gives of that stretch is silent. That covers repeats, and a command that lands between `tick` and `output`.
+- After a dump, `output` never gives a frame of that stretch, and after a mute, whatever it gives of that stretch is silent. That covers repeats, frozen pictures, and a command that lands between `tick` and `output`.
 - After a dump, however late, `receive` never hands back a picture or a sound of that stretch as a spare, and after a mute, never a sound. Neither can reach the spare that you already hold, so don't `receive` a frame that you only partly captured.
 - Every frame that's received and isn't dumped airs, in order, and no later than `delay` after it came in. The first to air waits just that long.
 - A frame airs with the picture and the sound that it came in with, or as much silence if it was muted.
-- Each tick's output is the next frame, the latest frame again or the holding frame. With no `floor` and no `rebuild`, a tick chooses the holding frame only if nothing is waiting, or the first frame hasn't had its delay.
+- Each tick's output is the next frame, the latest frame again or the holding frame, whose picture a freeze may replace. With no `floor` and no `rebuild`, a tick chooses the holding frame only if nothing is waiting, or the first frame hasn't had its delay.
 - No frame airs until it has waited the `floor`, or the whole `delay` during a rebuild.
 - While a frame is waiting, a tick chooses the holding frame just when the rules for a cover say so, or the first frame hasn't had its delay. Such a tick spends no patience, and doesn't count for the spacing.
-- There's a countdown just when the output is the holding frame and a frame is waiting. If no command follows, that frame airs exactly when the countdown said, whether or not more come in.
+- There's a countdown just when the output's `source` is `:holding` and a frame is waiting. If no command follows, that frame airs exactly when the countdown said, whether or not more come in.
+- The holding frame always goes out with its own sound. For the first `freeze` of its ticks in a row, it shows the picture that aired last, if there is one and no dump has named it. Otherwise it shows the holding picture, so no command can make a freeze last longer.
+- After the same calls, a delay with a `freeze` and one without give the same source, sound, protection and countdown, and the same picture unless the source is `:holding`. So every frame airs on the same tick.
 - `rebuild` and `resume` leave the output and the waiting frames alone.
 - Repeats never come closer together than the spacing. A frame is repeated at most once, on the tick after it first airs.
 - The protection that's reported is all that's waiting. `dump(last(protection()))` is in time, catches that much and leaves nothing, for any delay of under 36,000 years.
@@ -86,11 +93,11 @@ The proofs stop at `output`. Ticking on time is up to you, and no command can ta
 
 ## What's only tested
 - The score for movement when some sample changes by more than `grain`, and that the others then add nothing to it. A picture of over 256 KiB is sampled, so a small movement can be missed. Blocks of an eighth of its width and height are tested to be seen, at 16 common resolutions in seven layouts.
-- That no picture is copied into a buffer that already exists. The model checks what every spare holds, and test/no_copies.stet checks that a `receive`, each kind of tick, a `rebuild`, a `resume`, and a dump or a mute, in time or late, typically takes less than half as long as one copy of a 64 MiB picture. It would miss a copy on a rarer path.
+- That no picture is copied into a buffer that already exists. The model checks what every spare holds, and test/no_copies.stet checks that a `receive`, each kind of tick, a frozen `output`, a `rebuild`, a `resume`, and a dump or a mute, in time or late, typically takes less than half as long as one copy of a 64 MiB picture. It would miss a copy on a rarer path.
 - That a spare is blank or has aired.
 - That repeats land in a program's pauses with the default `calm`, and only on the demo's simulated studio and the shows in tests/show.tests.
 
-tests/rules.tests also runs generated sessions against a plain model, at 23.976, 25, 29.97, 59.94 and generated frame rates, with and without covers, and with spans that aren't whole ticks.
+tests/rules.tests also runs generated sessions against a plain model, at 23.976, 25, 29.97, 59.94 and generated frame rates, with and without covers and freezes, and with spans that aren't whole ticks.
 
 ## Speed
 bench/main.stet times three minutes at 59.94 frames a second, with 16 channels of sound and a delay of seven seconds. On one x86-64 core, a tick's calls typically take 150 µs for HD and 240 µs for UHD. The slowest tick took 1.4 ms for HD and 5 ms for UHD, and muting all seven seconds takes 2 ms.
