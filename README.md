@@ -82,17 +82,20 @@ These hold for any frames, any frame rate and any order of calls, with each span
 - Repeats never come closer together than the spacing. A frame is repeated at most once, on the tick after it first airs.
 - The protection that's reported is all that's waiting. `dump(last(protection()))` is in time, catches that much and leaves nothing, for any delay of under 36,000 years.
 - `last` reaches just as far back as is said above, and a dump or a mute reports just how many of its stretch's frames were waiting.
-- From any tick after the latest cut or dropout has aired, the margin comes back at the pace of recovery, and at most one `delay` behind it, however busy the program is and however its pauses fall. Only waiting for a calm frame puts it behind. That's proved for a frame on every tick, and no more commands. A `rebuild` or a `resume` before any tick's frame still leaves it at most one `delay` behind.
-- Each frame is scored as it comes in, from its own sound and the program's picture before it, even if that's dumped later. Going by those scores, the search for a repeat never picks a frame if a calmer one is waiting within both the spacing and what's left of twice `patience`. Outside a cover, it picks a calm frame if no calmer one is waiting within the spacing. It picks a busy frame only once its patience has run out, and never while a calm one is waiting, unless waiting until that had aired would put the recovery more than one `delay` behind its pace.
+- Once the latest cut or dropout has aired, the protection comes back at the pace of recovery, however busy the program is. Only waiting for calm frames puts it behind, and by at most one `delay` in all. That limit holds across a `rebuild` or a `resume` that comes before a tick's frame. The proof needs a frame on every tick, and no more dumps or mutes, so a feed that keeps losing frames can lose all its protection above the `floor`.
+- Each frame is scored as it comes in, from its own sound and the program's picture before it, even if that's dumped later. It's calm if its score is at most `calm`, and otherwise busy.
+- When a repeat is needed and allowed, a calm frame is repeated unless a calmer one is waiting within the spacing. It's only sure to give way to that one if the search would reach it within twice `patience`.
+- A busy frame is repeated only once the search has used up its `patience`. That may have been in an earlier recovery which a `rebuild` cut short, so the first repeat after a dump can come with no wait (see REVIEWS.md).
+- No busy frame is repeated while a calm one is waiting, unless waiting for it to air would put the recovery more than one `delay` behind its pace.
 - A frame's loudness is just its peak, so silent channels never make it seem quieter. A waiting frame that's muted has a loudness of 0.
-- A picture of any size has no movement if none of its samples changes by more than `grain`.
+- A picture of any size has no movement if none of its samples changes by more than `grain`. That real movement is noticed is only tested.
 - `receive`, `tick`, `output`, `dump`, `mute`, `rebuild`, `resume` and `countdown` never allocate, so they make no new picture. Nor do they change the picture of a frame that's waiting or on air, or the holding one, and `receive` hands back its spare untouched or wiped.
 - No index or sum can fail. It can still panic if the delay is too long to fit in memory or in a Duration, or after 2^56 ticks. Your own code panics if it makes a negative span, a `Rate` that's out of range, or a `Stretch` that runs backward or starts below 0.
 
 The proofs stop at `output`. Ticking on time is up to you, and no command can take back what you've already sent to air.
 
 ## What's only tested
-- The score for movement when some sample changes by more than `grain`, and that the others then add nothing to it. A picture of over 256 KiB is sampled, so a small movement can be missed. Blocks of an eighth of its width and height are tested to be seen, at 16 common resolutions in seven layouts.
+- The score for movement when some sample changes by more than `grain`, and that the others then add nothing to it. A picture of over 256 KiB is sampled, so a small movement can be missed. Blocks of an eighth of its width and height are tested to be seen at a grid of positions, at 16 common resolutions in seven layouts. At 8K, one between those positions can be missed.
 - That no picture is copied into a buffer that already exists. The model checks what every spare holds, and test/no_copies.stet checks that a `receive`, each kind of tick, a frozen `output`, a `rebuild`, a `resume`, and a dump or a mute, in time or late, typically takes less than half as long as one copy of a 64 MiB picture. It would miss a copy on a rarer path.
 - That a spare is blank or has aired.
 - That repeats land in a program's pauses with the default `calm`, and only on the demo's simulated studio and the shows in tests/show.tests.
