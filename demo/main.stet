@@ -1,6 +1,6 @@
 // Runs a simulated program through a four-second delay, and prints a line for each second on air.
 // The operator mutes a phone number, and later dumps a remark.
-import airdelay { Caught, Delay, Output, Rate, Settings }
+import airdelay { Caught, Delay, Frame, Output, Rate, Settings }
 import ./studio { Studio, frames_per_second }
 
 fn mark(output: Output) -> Str {
@@ -19,9 +19,11 @@ fn report(action: Str, caught: Caught) {
   })
 }
 
-fn main() {
+fn main() { broadcast(holding: studio.blank_frame()) }
+
+fn broadcast(take holding: Frame) {
   settings = Settings { rate: Rate { frames: frames_per_second }, delay: 4s, spacing: 200ms }
-  var delay = Delay.new(settings, studio.blank_frame())
+  var delay = Delay.new(settings, holding)
   var camera = Studio.new(), frame = studio.blank_frame()
 
   Console.print("H holding   # talk   . pause   m muted   R repeat\n")
