@@ -15,3 +15,15 @@ test "the margin is won back in the pauses" {
   expect program.count("H") == 100 and program.count("m") == 15 and program.count("R") == 38
   expect program.count(".R") == 38
 }
+
+fn printed_with(take holding: Frame) -> Text {
+  var stdout = FakeStdout.new()
+  with Console = edit stdout { broadcast(holding) }
+  stdout.out.utf8_lossy()
+}
+
+test "it prints the same if the holding frame has no sound" {
+  set_time_limit(120s)
+  soundless = Frame { picture: studio.blank_frame().picture, sound: [] }
+  expect printed_with(soundless) == printed_with(studio.blank_frame())
+}

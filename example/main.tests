@@ -4,3 +4,19 @@ const program: [u8] = embed "main.stet"
 test "README.md's example is this program" {
   expect readme.contains(program.replace("import airdelay", "import studio/airdelay"))
 }
+
+test "every frame airs with its whole sound, whatever the holding frame's length" {
+  set_time_limit(120s)
+  settings = Settings { rate: Rate { frames: 25 }, delay: 2s, spacing: 200ms }
+  var delay = Delay.new(settings, Frame.blank(4, sound_size: each(0, 1, 1920, 4000)))
+  var frame = Frame.blank(4, 1920), whole = 0
+  sound = List.filled(1920, i16(5000))
+  for _ in 0..1050 {
+    capture(edit frame, level: 5000)
+    _ = delay.receive(edit frame)
+    delay.tick()
+    if delay.output().sound == sound { whole += 1 }
+  }
+
+  expect whole == 1000
+}
