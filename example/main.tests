@@ -20,3 +20,11 @@ test "every frame airs with its whole sound, whatever the holding frame's length
 
   expect whole == 1000
 }
+
+type Length = Int where 0 <= it <= 10_000
+
+test "a capture makes the same sound, whatever the spare had" (length: Length, stale: i16) {
+  var spare = Frame { picture: [], sound: List.filled(length, stale) }
+  capture(edit spare, level: 5000)
+  expect spare.sound == List.filled(1920, i16(5000))
+}
