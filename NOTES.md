@@ -36,4 +36,4 @@ None.
 - By rule 1, a dumped picture is never frozen. A late dump that names the frame that aired last ends its freeze at once, even between ticks, or keeps it from starting. No older picture takes its place, so the holding picture goes out until the program is back. A mute leaves a freeze alone.
 - A frame's movement is measured as it comes in, from the newest waiting picture, or with none waiting from the frame that aired last. It's never measured from the holding picture. The very first is measured from zeros.
 - Neither a dump nor a mute can be undone. A muted frame counts as quiet when repeats are chosen.
-- A spare holds an old frame that has aired, or zeros, and never one that a dump has named, even a late one. Its sound has that old frame's length, and is erased if a mute has named it. No other spare is wiped or silenced.
+- A spare holds an old frame that has aired, or zeros, and never one that a dump has named, even a late one. Its sound is erased if a mute has named it. No other spare is wiped or silenced.

@@ -9,7 +9,10 @@ import studio/airdelay { Delay, Frame, Rate, Settings }
 // Stands in for your camera and microphone.
 fn capture(edit frame: Frame, level: i16) {
   frame.picture.fill(128)
-  frame.sound.fill(level)
+
+  // A spare's sound may be any length, so every capture sets its own.
+  frame.sound.clear()
+  frame.sound.grow_to(1920, level)
 }
 
 fn main() {
@@ -33,7 +36,9 @@ fn main() {
 }
 ```
 
-demo/main.stet runs a simulated studio through a delay, and draws what airs. Build it with `stet build demo/main.stet -o tmp/demo`, and run `tmp/demo`.
+**Every capture sets its own sound's length.** The package can't know how long the next sound will be, and airs whatever length it's given. A spare's sound comes back with the length of the last frame that was in that buffer, even a dumped or muted one, or with the holding frame's length if the buffer hasn't been used yet.
+
+That program is example/main.stet. demo/main.stet runs a simulated studio through a delay, and draws what airs. Build it with `stet build demo/main.stet -o tmp/demo`, and run `tmp/demo`.
 
 ## Calls
 The package has no clock of its own. On each of your ticks, `receive` the frame that came in, if there was one, call `tick`, and air the `output`. A frame's number is the tick that it came in on, counted from 0.

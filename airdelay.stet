@@ -238,7 +238,8 @@ pub fn Delay.new(settings: Settings, take holding: Frame) -> Delay {
 }
 
 // Takes in this tick's frame, and returns its number. It leaves a spare in `frame`, for the caller
-// to capture the next one into.
+// to capture the next one into. That capture has to set its own sound's length, since a spare's is
+// an old frame's, or at first the holding frame's.
 pub fn Delay.receive(edit self, edit frame: Frame) -> Int fails Rejected {
   claim never allocates
   claim never frees

@@ -24,7 +24,8 @@ fn main() {
   for now in 0..3 * dump_every {
     // The picture moves for two seconds in every three.
     frame.picture.fill(if now % 180 < 120 { u8.wrap(now * 9) } else { 0 })
-    frame.sound.fill(100)
+    frame.sound.clear()
+    frame.sound.grow_to(sound_size, 100)
 
     if now % dump_every == 600 {
       pressed = Clock.monotonic()

@@ -30,5 +30,6 @@ pub fn Studio.capture(edit self, number: Int, edit frame: Frame) {
   }
 
   volume = if is_pause(number) { 100 } else { 6000 }
-  for edit sample in frame.sound { sample = i16(@noise.below(2 * volume) - volume) }
+  frame.sound.clear()
+  for _ in 0..samples_per_frame { frame.sound.push(i16(@noise.below(2 * volume) - volume)) }
 }

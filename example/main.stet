@@ -3,7 +3,10 @@ import airdelay { Delay, Frame, Rate, Settings }
 // Stands in for your camera and microphone.
 fn capture(edit frame: Frame, level: i16) {
   frame.picture.fill(128)
-  frame.sound.fill(level)
+
+  // A spare's sound may be any length, so every capture sets its own.
+  frame.sound.clear()
+  frame.sound.grow_to(1920, level)
 }
 
 fn main() {
