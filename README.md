@@ -109,7 +109,8 @@ The proofs stop at `output`. Ticking on time is up to you, and no command can ta
 ## What's only tested
 - The score for movement when some sample changes by more than `grain`, and that the others then add nothing to it. A picture of over 256 KiB is sampled, so a small movement can be missed. Blocks of an eighth of its width and height are tested to be seen at a grid of positions, at 16 common resolutions in seven layouts. At 8K, one between those positions can be missed.
 - That no picture is copied into a buffer that already exists. The model checks what every spare holds, and test/no_copies.stet checks that a `receive`, each kind of tick, a frozen `output`, a `rebuild`, a `resume`, and a dump or a mute, in time or late, typically takes less than half as long as one copy of a 64 MiB picture. It would miss a copy on a rarer path.
-- That a spare is blank or has aired.
+- That a spare is blank or has aired, and how long its sound is.
+- That the example and the demo capture a whole sound into any spare.
 - That repeats land in a program's pauses with the default `calm`, and only on the demo's simulated studio and the shows in tests/show.tests.
 
 tests/rules.tests also runs generated sessions against a plain model, at 23.976, 25, 29.97, 59.94 and generated frame rates, with and without covers and freezes, and with spans that aren't whole ticks.

@@ -64,6 +64,10 @@ fn Shot.is_shown_by(self, output: Output) -> Bool {
   output.picture == @picture and output.sound == @sound
 }
 
+fn Shot.wiped(self) -> Shot {
+  Shot { number: @number, picture: [0, 0, 0], sound: List.filled(@sound.size, i16(0)) }
+}
+
 fn silence(edit shots: List<Shot>, numbers: Set<Int>) {
   for edit shot in shots {
     if numbers.has(shot.number) { shot.sound.fill(0) }
@@ -82,7 +86,7 @@ type Model {
   source: Source = :holding,
   waiting: List<Shot> = [],
   aired: List<Shot> = [],
-  spent: List<Shot> = [],  // Frames that have left the air, and haven't come back as spares.
+  spares: List<Shot>,  // What's in the buffers that are unused, dumped or done with.
   dumped: Set<Int> = Set(),
   missed: Set<Int> = Set(),  // The frames that had already aired when a command named them.
   repeats: List<Int> = [],   // The ticks that they went out on.
@@ -169,7 +173,8 @@ fn Model.check_tick(edit self, output: Output) {
       expect number == shot.number and shot.is_shown_by(output)
       expect @now - number <= @setup.delay
       if @aired.is_empty() { expect @now - number == @setup.delay }
-      if @aired.last() is some(last) and not @dumped.has(last.number) { @spent.push(last) }
+      last = @aired.last() else holding.wiped()
+      @spares.push(if @dumped.has(last.number) { last.wiped() } else { last })
       @aired.push(shot)
       if @since_rebuild is some(numbers) and numbers.has(number) { @since_rebuild = none }
     }
@@ -207,10 +212,11 @@ fn Model.check_command(edit self, stretch: Stretch, caught: Caught, is_dump: Boo
   @starts.clear()
   @missed.extend(@aired.map(shot => shot.number).filter(number => numbers.has(number)))
   if is_dump { @dumped.add_all(numbers) }
+  @spares.append(@waiting.filter(shot => @dumped.has(shot.number)))
   @waiting.retain(shot => not @dumped.has(shot.number))
-  @spent.retain(shot => not @dumped.has(shot.number))
+  @spares = @spares.map(shot => if @dumped.has(shot.number) { shot.wiped() } else { shot })
   silence(edit @waiting, numbers)
-  silence(edit @spent, numbers)
+  silence(edit @spares, numbers)
 
   if @aired.last() is some(last) and numbers.has(last.number) {
     if is_dump { @source = :holding } else { @aired[@aired.size - 1].sound.fill(0) }
@@ -235,11 +241,10 @@ fn Model.check_countdown(edit self, countdown: Duration?) {
   @due_back = @now + ticks
 }
 
-// Buffers only go round, so a spare that isn't blank is a spent frame, and it comes back only once.
+// Buffers only go round, so each spare comes back just once, and its sound keeps its length.
 fn Model.check_spare(edit self, spare: Frame) {
-  if spare.picture == [0, 0, 0] and spare.sound.all(sample => sample == 0) { return }
-  at = @spent.find_where(shot => shot.picture == spare.picture and shot.sound == spare.sound)
-  @spent.remove(at else panic("the spare isn't blank, or a frame that has aired"))
+  at = @spares.find_where(shot => shot.picture == spare.picture and shot.sound == spare.sound)
+  @spares.remove(at else panic("the spare isn't unused, wiped, or a frame that has aired"))
 }
 
 type Session { delay: Delay, model: Model, spare: Frame }
@@ -258,7 +263,7 @@ fn Session.new(setup: Setup) -> Session {
 
   Session {
     delay: Delay.new(settings, Frame { picture: holding.picture, sound: holding.sound }),
-    model: Model { setup },
+    model: Model { setup, spares: List.filled(setup.delay + 1, holding.wiped()) },
     spare: Frame.blank(3, 0),
   }
 }
