@@ -1,0 +1,88 @@
+// Checks which frames the search picks, on a show of 25 frames a second with a delay of seven.
+import airdelay { Delay, Frame, Rate, Settings, Span }
+
+// Each comes before its tick's frame.
+type Command = dump_last(Span) | dump_all | rebuild
+
+data Repeat { tick: Int, number: Int }
+
+// `covered` has the ticks that chose the holding frame, apart from the opening ones.
+data Aired { repeats: List<Repeat> = [], covered: List<Int> = [] }
+
+fn run_show(
+  ticks: Int,
+  commands: [(Int, Command)],
+  capture: fn(Int) -> Frame,
+  floor: Span = 0s,
+) -> Aired {
+  settings = Settings { rate: Rate { frames: 25 }, delay: 7s, spacing: 200ms, floor }
+  var delay = Delay.new(settings, Frame.blank(4, 1)), aired = Aired {}
+  for tick in 0..ticks {
+    for (due, command) in commands {
+      if due != tick { continue }
+      match command {
+        :dump_last(span) => _ = delay.dump(delay.last(span))
+        :dump_all => _ = delay.dump(delay.last(delay.protection()))
+        :rebuild => delay.rebuild()
+      }
+    }
+
+    var frame = capture(tick)
+    _ = delay.receive(edit frame)
+    delay.tick()
+    source = delay.output().source
+    if source is :repeat(number) { aired.repeats.push(Repeat { tick, number }) }
+    if source is :holding and tick >= 175 { aired.covered.push(tick) }
+  }
+
+  aired
+}
+
+fn shot(sound: i16, shade: u8 = 100) -> Frame {
+  Frame { picture: List.filled(4, shade), sound: [sound] }
+}
+
+fn ticks_from(first: Int, last: Int) -> List<Int> {
+  List.filled_by(last + 1 - first, i => first + i)
+}
+
+test "a dump an hour after a rebuild has all its patience" {
+  set_time_limit(120s)
+  aired = run_show(
+    90_100,
+    [(250, :dump_last(3s)), (425, :rebuild), (90_000, :dump_all)],
+    number => shot(if number < 90_025 { 5000 } else { 0 }),
+  )
+
+  expect aired.covered == ticks_from(425, 499)
+  expect aired.repeats[0] == Repeat { tick: 90_026, number: 90_025 }
+}
+
+test "so does one after a cover at the floor has won the whole delay" {
+  aired = run_show(
+    9400,
+    [(250, :dump_last(400ms)), (335, :dump_last(400ms)), (9000, :dump_last(400ms))],
+    number => shot(if number < 9190 { 5000 } else { 0 }),
+    floor: 6.5s,
+  )
+
+  expect aired.covered == ticks_from(490, 509)
+  expect aired.repeats[0] == Repeat { tick: 9356, number: 9190 }
+}
+
+test "nor does its search hold out for a frame as quiet as one that the last search passed" {
+  aired = run_show(
+    1200,
+    [(250, :dump_last(3s)), (425, :rebuild), (1000, :dump_all)],
+    number => shot(if number == 260 { 1000 } else { 5000 }),
+  )
+
+  expect aired.repeats[0] == Repeat { tick: 1075, number: 1074 }
+}
+
+test "a cover that wins back only part leaves the search as it was" {
+  aired =
+    run_show(500, [(250, :dump_last(3s)), (310, :dump_last(600ms))], _ => shot(5000), floor: 3.5s)
+  expect aired.covered == ticks_from(395, 419)
+  expect aired.repeats[0] == Repeat { tick: 451, number: 340 }
+}
