@@ -609,6 +609,30 @@ fn stutters_needlessly(settings: Settings, take holding: Frame, calls: [Call]) -
   false
 }
 
+// However the delay was last made whole, no busy frame is repeated until `patience` of frames have
+// aired since.
+fn settles_too_soon(settings: Settings, take holding: Frame, calls: [Call]) -> Bool {
+  claim not result
+
+  whole = settings.rate.ticks_covering(settings.delay)
+  patience = settings.rate.ticks_covering(settings.patience)
+  var delay = Delay.new(settings, holding), since_whole = 0
+  for call in calls {
+    invariant whole == delay.full_margin and patience == delay.pacer.patience
+    invariant 2 * patience - delay.pacer.chances_left() <= since_whole + Int(not delay.can_repeat)
+
+    tick = delay.now
+    source = delay.make_call(call) else continue
+    is_busy = delay.aired_tag.activity() > settings.calm
+    if source is :repeat(_) and is_busy and since_whole < patience { return true }
+    if source is :fresh(number) {
+      since_whole = if tick - number == whole { 0 } else { since_whole + 1 }
+    }
+  }
+
+  false
+}
+
 // Runs one tick with a frame, which either wins a frame back or gets closer to it. It returns
 // whether the frame on air was busy, and a calm one was waiting.
 fn Delay.pass_through(edit self, shot: Frame) -> Bool fails Rejected {
