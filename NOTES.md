@@ -19,6 +19,7 @@ None.
 13. If I give no more commands, the program is back exactly when the countdown said.
 14. No picture stays frozen for longer than my `freeze`.
 15. A freeze changes nothing else. Every frame airs on the same tick as without it, and the sound, the source, the protection and the countdown are the same.
+16. Once my delay is whole again, the next dump gets all of my `patience`.
 
 ## Other rules
 - Every span, in the settings or in `last`, is rounded up to whole ticks. Protection is rounded down to the microsecond.
@@ -26,6 +27,7 @@ None.
 - A frame is repeated at most once, straight after it airs, and not at all if a dump or a mute names it in between. A repeat carries its frame's own sound.
 - A calm frame gives way to a calmer one within the spacing, so a pause that fades steadily gets one repeat, at its end.
 - If the first calm frame that's waiting would air too late for the pace, the search doesn't hold on until the last tick that it could. It takes the calmest busy frame that its patience finds.
+- For rule 16, the delay is whole again once a tick has chosen a frame that waited the whole `delay`. The protection already reads full on a cover's last tick, but a dump of the oldest frame just then keeps the search from starting afresh.
 - Every dump or mute that's accepted, even of an empty stretch, starts the pace afresh, with a whole `delay` to spend on waiting. So does a tick with no frame. `rebuild` and `resume` don't.
 - Repeats only happen on ticks when a frame comes in, so a program that has ended drains without any. They also make up for frames that never came.
 - If a dump between `receive` and `tick` leaves nothing waiting, that one tick airs the holding frame, or a repeat if the search picks one. Such a repeat wins nothing back, and still counts for the spacing. That's so even with a `floor` or in a rebuild, since a tick with nothing waiting starts no cover. The repeat doesn't count toward the `dwell`.

@@ -324,6 +324,13 @@ pub fn Delay.tick(edit self) {
   // A cover repeats nothing, spends no patience and doesn't count for the spacing.
   claim if (old self).must_cover() { @source is :holding and identical(@pacer, old @pacer) }
 
+  // A frame that has waited the whole delay ends the search, and a cover that wins less doesn't.
+  claim if @source is :fresh(number) and old @now - number == @full_margin {
+    @pacer.is_unspent()
+  } else if old @is_covering {
+    identical(@pacer, old @pacer)
+  }
+
   // A repeat is of a frame that no command has withdrawn, and it keeps the spacing.
   claim if @source is :repeat(_) {
     old @can_repeat and (old @pacer).is_rested(old @now) and @pacer.last_repeat == old @now
@@ -357,6 +364,9 @@ pub fn Delay.tick(edit self) {
   if @source is :fresh(_) {
     @frames.pop(edit @aired)
     @tags.pop(edit @aired_tag)
+
+    // A cover can make the delay whole partway through a search.
+    if @now - @aired_tag.number == @full_margin { @pacer.restart() }
   }
 
   // The pace is promised from every tick, so getting ahead of it saves nothing up for later.

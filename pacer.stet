@@ -76,14 +76,18 @@ pub fn Pacer.offer(
   is_chosen = @is_best_chance(activity, waiting, time_left, upcoming)
   if is_chosen {
     @last_repeat = now
-    @passed = 0
-    @lowest_passed = Int.max_value()
+    @restart()
   } else {
     if @chances_left() > 0 { @passed += 1 }
     @lowest_passed = min(@lowest_passed, activity)
   }
 
   is_chosen
+}
+
+// Ends this search, so that the next owes nothing to it. The spacing still holds.
+pub fn Pacer.restart(edit self) {
+  self = Pacer { spacing: @spacing, patience: @patience, calm: @calm, last_repeat: @last_repeat }
 }
 
 // Whether a repeat on this tick would keep the spacing.
@@ -129,3 +133,6 @@ fn is_lowest(activity: Int, count: Int, upcoming: pure fn(Int) -> Int) -> Bool {
 
   true
 }
+
+// Whether the search has all its patience, and remembers no frame.
+pub spec fn Pacer.is_unspent(self) -> Bool { @passed == 0 and @lowest_passed == Int.max_value() }

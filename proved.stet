@@ -623,7 +623,7 @@ fn settles_too_soon(settings: Settings, take holding: Frame, calls: [Call]) -> B
 
     tick = delay.now
     source = delay.make_call(call) else continue
-    is_busy = delay.aired_tag.activity() > settings.calm
+    is_busy = delay.aired_tag.activity() > delay.pacer.calm
     if source is :repeat(_) and is_busy and since_whole < patience { return true }
     if source is :fresh(number) {
       since_whole = if tick - number == whole { 0 } else { since_whole + 1 }
