@@ -86,3 +86,26 @@ test "a cover that wins back only part leaves the search as it was" {
   expect aired.covered == ticks_from(395, 419)
   expect aired.repeats[0] == Repeat { tick: 451, number: 340 }
 }
+
+fn shout_then_pause(number: Int) -> Frame {
+  shot(match number {
+    419 => 30_000
+    490..=499 => 0
+    else => 5000
+  })
+}
+
+test "a dump that takes away the awaited pause doesn't make a shout repeat" {
+  (dump, number) = each((Command.dump_last(4s), 420), (Command.dump_all, 585))
+  aired = run_show(600, [(250, :dump_last(400ms)), (585, dump)], shout_then_pause)
+  expect aired.repeats[0] == Repeat { tick: 586, number }
+}
+
+test "a dump tops the search up to one patience, and leaves one that has more" {
+  // Each frame is quieter than the last, so the search takes its last chance. That's tick 565.
+  (dumped_at, span, tick) =
+    each((430, 40ms, 565), (490, 40ms, 565), (491, 40ms, 566), (560, 40ms, 635), (560, 0s, 565))
+
+  commands: List<(Int, Command)> = [(250, :dump_last(400ms)), (dumped_at, :dump_last(span))]
+  expect run_show(700, commands, number => shot(i16(9000 - number))).repeats[0].tick == tick
+}
