@@ -633,6 +633,35 @@ fn settles_too_soon(settings: Settings, take holding: Frame, calls: [Call]) -> B
   false
 }
 
+// Whatever came before a dump that catches a frame, the next repeat is never of a busy frame while
+// a calmer one is waiting among the first `patience` of frames to air after that dump.
+fn settles_blindly(edit delay: Delay, stretch: Stretch, calls: [Call]) -> Bool fails NotReceived {
+  claim if succeeds { not result }
+
+  if delay.dump(stretch) is :in_time(0) | :late(0) { return false }
+  var choices: Int = delay.pacer.patience
+  for call in calls {
+    invariant 0 <= choices <= delay.pacer.chances_left() + Int(not delay.can_repeat)
+
+    score = delay.aired_tag.activity()
+    has_better = score > delay.pacer.calm and delay.has_calmer(score, among: choices)
+    source = delay.make_call(call) else continue
+    if source is :repeat(_) { return has_better }
+    if source is :fresh(_) and choices > 0 { choices -= 1 }
+  }
+
+  false
+}
+
+// Whether any of the oldest waiting frames scores less than this.
+fn Delay.has_calmer(self, score: Int, among: Int) -> Bool {
+  for index in 0..min(among, @tags.size) {
+    if @tags.at(index).activity() < score { return true }
+  }
+
+  false
+}
+
 // Runs one tick with a frame, which either wins a frame back or gets closer to it. It returns
 // whether the frame on air was busy, and a calm one was waiting.
 fn Delay.pass_through(edit self, shot: Frame) -> Bool fails Rejected {
