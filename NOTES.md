@@ -20,6 +20,7 @@ None.
 14. No picture stays frozen for longer than my `freeze`.
 15. A freeze changes nothing else. Every frame airs on the same tick as without it, and the sound, the source, the protection and the countdown are the same.
 16. Once my delay is whole again, the next dump gets all of my `patience`.
+17. A dump that catches a frame never leaves less than my `patience` in which to choose the next repeat.
 
 ## Other rules
 - Every span, in the settings or in `last`, is rounded up to whole ticks. Protection is rounded down to the microsecond.

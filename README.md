@@ -98,6 +98,7 @@ These hold for any frames, any frame rate and any order of calls, with each span
 - Each frame is scored as it comes in, from its own sound and the program's picture before it, even if that's dumped later. It's calm if its score is at most `calm`, and otherwise busy.
 - When a repeat is needed and allowed, a calm frame is repeated unless a calmer one is waiting within the spacing. It's only sure to give way to that one if the search would reach it within twice `patience`.
 - A busy frame is repeated only once the search has used up its `patience`. Once a frame has aired after waiting the whole `delay`, however that was won, the next search has all its `patience` and owes nothing to an earlier one. A cover that wins back only part leaves the search as it was.
+- After a dump that catches a waiting frame, the search has at least one `patience` left. So the next repeat is never of a busy frame while a calmer one is waiting within the first `patience` of frames to air after that dump. A search with more left goes on as it was, and no other command changes one.
 - No busy frame is repeated while a calm one is waiting, unless waiting for it to air would put the recovery more than one `delay` behind its pace.
 - A frame's loudness is just its peak, so silent channels never make it seem quieter. A waiting frame that's muted has a loudness of 0.
 - A picture of any size has no movement if none of its samples changes by more than `grain`. That real movement is noticed is only tested.

@@ -188,13 +188,14 @@ pub type Delay {
   // Only a tick moves the program on, and only a mute changes the frame that's on air.
   claim every pub method except [tick] {
     @now == old @now
-      and identical(@pacer, old @pacer)
+      and @pacer.last_repeat == old @pacer.last_repeat
       and @aired_tag.number == old @aired_tag.number
       and (old @can_repeat or not @can_repeat)
   }
 
   claim every pub method except [tick, mute] { identical(@aired, old @aired) }
   claim every pub method except [tick, dump] { @source == old @source }
+  claim every pub method except [tick, dump] { identical(@pacer, old @pacer) }
   claim every pub method except [tick, receive] { @has_input == old @has_input }
 
 // Makes a delay, with all the memory that it will need. Every picture has to be the same size as
@@ -455,10 +456,20 @@ pub fn Delay.dump(edit self, stretch: Stretch) -> Caught fails NotReceived {
     }
   }
 
+  // If it catches a frame, the search has at least one patience left. Any other is left alone.
+  claim if @tags.size < old @tags.size and (old @pacer).chances_left() < @pacer.patience {
+    @pacer.chances_left() == @pacer.patience
+  } else {
+    identical(@pacer, old @pacer)
+  }
+
   (from, to) = @locate(stretch)
   @lag = 0  // The pace is only promised from the latest command.
   @frames.remove_range(from, to)
   @tags.remove_range(from, to)
+
+  // The search may have spent its chances on waiting for one of those frames.
+  if from < to { @pacer.top_up() }
 
   // Those frames are spares now, and so are any of the stretch that have left the air.
   mark_spares(edit @tags, stretch)

@@ -14,7 +14,7 @@ pub type Pacer {
   pub readonly calm: Int,                  // The most activity that counts as still and quiet.
   pub readonly last_repeat: Size? = none,  // The tick that it went out on.
 
-  // How many of its chances this search has passed over, and the lowest activity that it passed.
+  // How many of its chances this search has used up, and the lowest activity that it passed.
   passed: Int = 0,
   lowest_passed: Int = Int.max_value(),
 } where 0 <= passed <= 2 * patience
@@ -89,6 +89,9 @@ pub fn Pacer.offer(
 pub fn Pacer.restart(edit self) {
   self = Pacer { spacing: @spacing, patience: @patience, calm: @calm, last_repeat: @last_repeat }
 }
+
+// Leaves this search at least one `patience` in which to settle on a frame.
+pub fn Pacer.top_up(edit self) { @passed = min(@passed, @patience) }
 
 // Whether a repeat on this tick would keep the spacing.
 pub fn Pacer.is_rested(self, now: Size) -> Bool {

@@ -64,3 +64,14 @@ test "a search ends at twice its patience, however a busy program goes" {
 test "a new search forgets the frames that the one before it passed" {
   expect repeats([20, 5, 70, 80, 70, 90, 90], spacing: 2, patience: 2, sight: 0) == [1, 4]
 }
+
+test "a search that's topped up still remembers the frames that it passed" {
+  var pacer = Pacer.new(spacing: 2, patience: 2, calm)
+  for now in 0..4 {
+    expect not pacer.offer(now, 40 + now, waiting: 0, time_left: 9, _ => 0)
+  }
+
+  pacer.top_up()
+  expect not pacer.offer(4, 90, waiting: 0, time_left: 9, _ => 0)
+  expect pacer.offer(5, 40, waiting: 0, time_left: 9, _ => 0)
+}
