@@ -10,7 +10,7 @@ const band_count = 1024
 
 // Returns the mean of how far each sample's change exceeds `grain`, in 256ths of a level. It's
 // exact for pictures of up to 256 KiB, and an estimate for larger ones.
-pub simd fn movement(before: [u8], after: [u8], grain: u8) -> u16 {
+pub simd fn picture_change(before: [u8], after: [u8], grain: u8) -> u16 {
   require before.size == after.size
 
   // At any size, changes within the grain are never movement.

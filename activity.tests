@@ -1,6 +1,6 @@
 import random
 
-fn plain_movement(before: [u8], after: [u8], grain: Int) -> Int {
+fn plain_change(before: [u8], after: [u8], grain: Int) -> Int {
   var total = 0
   for i in 0..after.size {
     total += max((Int(before[i]) - Int(after[i])).abs() - grain, 0)
@@ -18,24 +18,25 @@ test "both measures agree with plain loops, around the ends of vectors and runs"
   after = List.filled_by(size, _ => u8(rng.below(256)))
   sound = List.filled_by(size, _ => i16(rng.below(65_536) - 32_768))
   grain = u8(each(0, 4, 200))
-  expect movement(before, after, grain) == plain_movement(before, after, grain)
+  expect picture_change(before, after, grain) == plain_change(before, after, grain)
   expect loudness(sound) == plain_loudness(sound)
 }
 
 test "stillness and silence score nothing" (picture: List<u8>) {
-  expect movement(picture, picture, grain: 0) == 0
+  expect picture_change(picture, picture, grain: 0) == 0
   expect loudness(List.filled(picture.size, i16(0))) == 0
 }
 
 test "a change only counts by how far it exceeds the grain" {
   (change, grain, score) = each((4, 4, 0), (7, 4, 768), (8, 4, 1024), (4, 0, 1024), (255, 255, 0))
   (low, high) = (List.filled(4, u8(0)), List.filled(4, u8(change)))
-  expect movement(low, high, u8(grain)) == score and movement(high, low, u8(grain)) == score
+  expect picture_change(low, high, u8(grain)) == score
+    and picture_change(high, low, u8(grain)) == score
 }
 
 test "the grain comes off each sample, and not off their mean" {
-  expect movement([100, 100, 100, 100], [100, 200, 100, 100], grain: 4) == 6144
-  expect movement([100, 100, 100, 100], [104, 200, 96, 103], grain: 4) == 6144
+  expect picture_change([100, 100, 100, 100], [100, 200, 100, 100], grain: 4) == 6144
+  expect picture_change([100, 100, 100, 100], [104, 200, 96, 103], grain: 4) == 6144
 }
 
 test "one click sets a sound's loudness, wherever it is" {
@@ -48,7 +49,7 @@ test "one click sets a sound's loudness, wherever it is" {
 expect loudness([]) == 0
 
 test "the highest scores don't overflow" {
-  expect movement(List.filled(5000, u8(0)), List.filled(5000, u8(255)), grain: 0) == 255 * 256
+  expect picture_change(List.filled(5000, u8(0)), List.filled(5000, u8(255)), grain: 0) == 255 * 256
   expect loudness(List.filled(5000, i16(-32_768))) == 32_768
 }
 
@@ -58,13 +59,13 @@ test "the largest picture that's read whole has no sample left out" {
   var rng = random.new(1)
   before = List.filled(size, u8(0))
   after = List.filled_by(size, _ => u8(rng.below(256)))
-  expect movement(before, after, grain: 0) == plain_movement(before, after, grain: 0)
+  expect picture_change(before, after, grain: 0) == plain_change(before, after, grain: 0)
 }
 
 test "a change to the whole of a large picture is measured exactly" {
   (before, after) = (List.filled(1_000_003, u8(9)), List.filled(1_000_003, u8(6)))
   grain = each(0, 2, 3)
-  expect movement(before, after, u8(grain)) == (3 - grain) * 256
+  expect picture_change(before, after, u8(grain)) == (3 - grain) * 256
 }
 
 test "a change to a sixteenth of a 1440p picture is seen" {
@@ -74,7 +75,7 @@ test "a change to a sixteenth of a 1440p picture is seen" {
   for row in 400..760 { after[row * 2560 + 800..row * 2560 + 1440].fill(255) }
 
   exact = 255 * 256 / 32
-  expect exact / 2 < movement(before, after, grain: 0) < exact * 2
+  expect exact / 2 < picture_change(before, after, grain: 0) < exact * 2
 }
 
 // A pixel has `across` samples in the picture's first plane, and `halves` half samples in all.

@@ -261,7 +261,8 @@ pub fn Delay.receive(edit self, edit frame: Frame) -> Int fails Rejected {
   claim if succeeds {
     newest = old @tags.size
     previous = if newest == 0 { @aired } else { @frames.at(newest - 1) }
-    @tags.at(newest).movement == activity.movement(previous.picture, old frame.picture, @grain)
+    @tags.at(newest).movement
+        == activity.picture_change(previous.picture, old frame.picture, @grain)
       and @tags.at(newest).loudness == activity.loudness(old frame.sound)
   }
 
@@ -278,7 +279,7 @@ pub fn Delay.receive(edit self, edit frame: Frame) -> Int fails Rejected {
 
   var tag = Tag {
     number: @now,
-    movement: activity.movement(@newest_picture(), frame.picture, @grain),
+    movement: activity.picture_change(@newest_picture(), frame.picture, @grain),
     loudness: activity.loudness(frame.sound),
   }
 

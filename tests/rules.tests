@@ -112,7 +112,7 @@ fn Model.may_wait_for_calm(self) -> Bool {
   @aired.last() is some(last) and not last.is_calm() and @waiting.any(shot => shot.is_calm())
 }
 
-fn Model.movement_to(self, picture: [u8]) -> Int {
+fn Model.change_to(self, picture: [u8]) -> Int {
   previous = @waiting.last() else @aired.last()
   var total = 0
   for at, sample in picture {
@@ -274,7 +274,7 @@ fn Session.receive(edit self, level: u8) {
   sound = List.filled(1 + number % 3, i16(level) * 10 + 1)
   @spare.picture.copy_from([level, level, u8.wrap(number)])
   @spare.sound = sound
-  movement = @model.movement_to(@spare.picture)
+  movement = @model.change_to(@spare.picture)
   @model.waiting.push(Shot { number, picture: @spare.picture, sound, movement })
   @model.has_input = true
   if edit @model.since_rebuild is some(numbers) { numbers.push(number) }
