@@ -109,3 +109,35 @@ test "a dump tops the search up to one patience, and leaves one that has more" {
   commands: List<(Int, Command)> = [(250, :dump_last(400ms)), (dumped_at, :dump_last(span))]
   expect run_show(700, commands, number => shot(i16(9000 - number))).repeats[0].tick == tick
 }
+
+test "pictures that are sent two or three times don't count as still" {
+  (pictures, frames) = each((1, 1), (1, 2), (2, 5), (1, 3))
+  aired = run_show(
+    700,
+    [(250, :dump_last(400ms))],
+    number => shot(0, shade: u8(min(number, 300) * pictures / frames * 60 % 256)),
+  )
+
+  expect aired.repeats == List.filled_by(10, i => Repeat { tick: 469 + 5 * i, number: 303 + 4 * i })
+}
+
+test "the two frames after a change count as moving, and the third doesn't" {
+  (changed, tick, first) = each((236, 415, 239), (237, 416, 250))
+  aired = run_show(
+    500,
+    [(250, :dump_last(400ms))],
+    number => shot(0, shade: if number < changed { 100 } else { 108 }),
+  )
+
+  expect aired.repeats[0] == Repeat { tick, number: first }
+}
+
+test "they count as moving even if the frame that changed was dumped" {
+  aired = run_show(
+    500,
+    [(250, :dump_last(400ms))],
+    number => shot(0, shade: if number == 249 { 200 } else { 100 }),
+  )
+
+  expect aired.repeats[0] == Repeat { tick: 418, number: 252 }
+}
