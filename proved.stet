@@ -662,6 +662,28 @@ fn Delay.has_calmer(self, score: Int, among: Int) -> Bool {
   false
 }
 
+// A frame's movement is the largest change among itself and the two frames that were received
+// before it, whatever has become of those.
+fn misjudges_movement(settings: Settings, take holding: Frame, calls: [Call]) -> Bool {
+  claim not result
+
+  var delay = Delay.new(settings, holding), last = u16(0), before_last = u16(0)
+  for call in calls {
+    invariant delay.grain == settings.grain
+
+    (waiting, previous) = (delay.tags.size, copy delay.newest_picture())
+    _ = delay.make_call(call)
+    if call is :receive(picture, _) and delay.tags.size > waiting {
+      change = activity.picture_change(previous, picture, settings.grain)
+      if delay.tags.at(waiting).movement != max(change, max(last, before_last)) { return true }
+      before_last = last
+      last = change
+    }
+  }
+
+  false
+}
+
 // Runs one tick with a frame, which either wins a frame back or gets closer to it. It returns
 // whether the frame on air was busy, and a calm one was waiting.
 fn Delay.pass_through(edit self, shot: Frame) -> Bool fails Rejected {

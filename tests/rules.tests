@@ -86,7 +86,8 @@ type Model {
   source: Source = :holding,
   waiting: List<Shot> = [],
   aired: List<Shot> = [],
-  spares: List<Shot>,  // What's in the buffers that are unused, dumped or done with.
+  changes: List<Int> = [],  // How much the picture changed on each frame that was received.
+  spares: List<Shot>,       // What's in the buffers that are unused, dumped or done with.
   dumped: Set<Int> = Set(),
   missed: Set<Int> = Set(),  // The frames that had already aired when a command named them.
   repeats: List<Int> = [],   // The ticks that they went out on.
@@ -274,7 +275,8 @@ fn Session.receive(edit self, level: u8) {
   sound = List.filled(1 + number % 3, i16(level) * 10 + 1)
   @spare.picture.copy_from([level, level, u8.wrap(number)])
   @spare.sound = sound
-  movement = @model.change_to(@spare.picture)
+  @model.changes.push(@model.change_to(@spare.picture))
+  movement = @model.changes.last_items(3).max() else 0
   @model.waiting.push(Shot { number, picture: @spare.picture, sound, movement })
   @model.has_input = true
   if edit @model.since_rebuild is some(numbers) { numbers.push(number) }
