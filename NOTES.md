@@ -21,6 +21,7 @@ None.
 15. A freeze changes nothing else. Every frame airs on the same tick as without it, and the sound, the source, the protection and the countdown are the same.
 16. Once my delay is whole again, the next dump gets all of my `patience`.
 17. A dump that catches a frame never leaves less than my `patience` in which to choose the next repeat.
+18. A frame counts as moving at least as much as the picture changed on it, or on either of the two before it.
 
 ## Other rules
 - Every span, in the settings or in `last`, is rounded up to whole ticks. Protection is rounded down to the microsecond.
@@ -37,6 +38,6 @@ None.
 - Covers and rebuilds go by what each tick chose. If a late dump puts the holding frame in a frame's place, that tick doesn't count toward the `dwell`, and the frame still ends its cover or rebuild. There's a countdown then if a frame is waiting, which is 0 unless the next tick will start a cover.
 - A late dump or mute still acts on the part of its stretch that's waiting, and on the frame that the latest tick chose: `output` then gives the holding frame, or silence. That frame isn't counted as caught, since it may have aired.
 - By rule 1, a dumped picture is never frozen. A late dump that names the frame that aired last ends its freeze at once, even between ticks, or keeps it from starting. No older picture takes its place, so the holding picture goes out until the program is back. A mute leaves a freeze alone.
-- A frame's movement is measured as it comes in, from the newest waiting picture, or with none waiting from the frame that aired last. It's never measured from the holding picture. The very first is measured from zeros.
+- A frame's change is measured as it comes in, from the newest waiting picture, or with none waiting from the frame that aired last. It's never measured from the holding picture. The very first is measured from zeros. A dropout, however long, doesn't make the last two changes count for any less, and a rejected frame has none.
 - Neither a dump nor a mute can be undone. A muted frame counts as quiet when repeats are chosen.
 - A spare holds an old frame that has aired, or zeros, and never one that a dump has named, even a late one. Its sound is erased if a mute has named it. No other spare is wiped or silenced.

@@ -61,12 +61,14 @@ The package has no clock of its own. On each of your ticks, `receive` the frame 
 | `rate` | The frame rate. 29.97 is `Rate { frames: 30_000, seconds: 1001 }`. Each of the two is from 1 to 1,000,000. |
 | `delay` | How late the program runs when its margin is full. |
 | `spacing` | The least time from one repeat to the next. |
-| `calm` (768) | The most that a still, quiet frame's movement and loudness add up to. Movement is the mean of how far each of the picture's 8-bit samples changes beyond `grain`, in 256ths of a level, and loudness is the sound's peak: the largest magnitude of any of its 16-bit samples, or 0 if it has none. So one click makes a frame loud. Raise `calm` for a noisy room. |
+| `calm` (768) | The most that a still, quiet frame's movement and loudness add up to. Movement is described below, and loudness is the sound's peak: the largest magnitude of any of its 16-bit samples, or 0 if it has none. So one click makes a frame loud. Raise `calm` for a noisy room. |
 | `grain` (4) | How many levels, from 0 to 255, a sample may change by between frames without counting as movement. So a slow fade can count as still, and a noisier camera needs a higher `grain`. |
 | `patience` (3s) | How long to wait for a calm frame, before settling for a busy one in as long again. A calm frame that has already come in is waited for even then, if the pace allows. |
 | `floor` (0s) | No frame airs sooner than this after it came in. One that's longer than `delay` counts as `delay`. |
 | `dwell` (1s) | The least time that a cover leaves the holding frame up, unless a frame has waited the whole `delay`. |
 | `freeze` (0s) | The longest that the picture which aired last stays up in place of the holding picture. |
+
+**A frame's movement** is the largest change among itself and the two frames that were received before it, if there are any, even dumped ones. Its change is the mean of how far each of the picture's 8-bit samples changes beyond `grain`, in 256ths of a level. So a feed that sends each picture two or three times still counts as moving. But a picture that's sent four times can count as still, and the first two frames after any movement count as moving.
 
 **A cover** starts on any tick when the oldest waiting frame hasn't waited as long as it must: the `floor`, or the whole `delay` in a rebuild. So it falls on the cut or the dropout itself. The holding frame goes out with its own sound, while frames go on coming in. It ends once that frame has waited long enough, and the ticks just before have chosen the holding frame for `dwell` in a row. Ticks with nothing waiting count toward that, but neither start a cover nor end one. A frame that has waited the whole `delay` airs whatever the `dwell`. Repeats then win back the rest.
 
@@ -95,24 +97,24 @@ These hold for any frames, any frame rate and any order of calls, with each span
 - The protection that's reported is all that's waiting. `dump(last(protection()))` is in time, catches that much and leaves nothing, for any delay of under 36,000 years.
 - `last` reaches just as far back as is said above, and a dump or a mute reports just how many of its stretch's frames were waiting.
 - Once the latest cut or dropout has aired, the protection comes back at the pace of recovery, however busy the program is. Only waiting for calm frames puts it behind, and by at most one `delay` in all. That limit holds across a `rebuild` or a `resume` that comes before a tick's frame. The proof needs a frame on every tick, and no more dumps or mutes, so a feed that keeps losing frames can lose all its protection above the `floor`.
-- Each frame is scored as it comes in, from its own sound and the program's picture before it, even if that's dumped later. It's calm if its score is at most `calm`, and otherwise busy.
+- Each frame is scored as it comes in, from its own sound and its movement, which is just the largest change among itself and the two frames that were received before it. A change is measured from the program's picture before it, even if that's dumped later. A frame is calm if its score is at most `calm`, and otherwise busy.
 - When a repeat is needed and allowed, a calm frame is repeated unless a calmer one is waiting within the spacing. It's only sure to give way to that one if the search would reach it within twice `patience`.
 - A busy frame is repeated only once the search has used up its `patience`. Once a frame has aired after waiting the whole `delay`, however that was won, the next search has all its `patience` and owes nothing to an earlier one. A cover that wins back only part leaves the search as it was.
 - After a dump that catches a waiting frame, the search has at least one `patience` left. So the next repeat is never of a busy frame while a calmer one is waiting within the first `patience` of frames to air after that dump. A search with more left goes on as it was, and no other command changes one.
 - No busy frame is repeated while a calm one is waiting, unless waiting for it to air would put the recovery more than one `delay` behind its pace.
 - A frame's loudness is just its peak, so silent channels never make it seem quieter. A waiting frame that's muted has a loudness of 0.
-- A picture of any size has no movement if none of its samples changes by more than `grain`. That real movement is noticed is only tested.
+- A picture of any size has a change of 0 if none of its samples changes by more than `grain`. That real movement is noticed is only tested.
 - `receive`, `tick`, `output`, `dump`, `mute`, `rebuild`, `resume` and `countdown` never allocate, so they make no new picture. Nor do they change the picture of a frame that's waiting or on air, or the holding one, and `receive` hands back its spare untouched or wiped.
 - No index or sum can fail. It can still panic if the delay is too long to fit in memory or in a Duration, or after 2^56 ticks. Your own code panics if it makes a negative span, a `Rate` that's out of range, or a `Stretch` that runs backward or starts below 0.
 
 The proofs stop at `output`. Ticking on time is up to you, and no command can take back what you've already sent to air.
 
 ## What's only tested
-- The score for movement when some sample changes by more than `grain`, and that the others then add nothing to it. A picture of over 256 KiB is sampled, so a small movement can be missed. Blocks of an eighth of its width and height are tested to be seen at a grid of positions, at 16 common resolutions in seven layouts. At 8K, one between those positions can be missed.
+- The size of a frame's change when some sample changes by more than `grain`, and that the others then add nothing to it. A picture of over 256 KiB is sampled, so a small movement can be missed. Blocks of an eighth of its width and height are tested to be seen at a grid of positions, at 16 common resolutions in seven layouts. At 8K, one between those positions can be missed.
 - That no picture is copied into a buffer that already exists. The model checks what every spare holds, and test/no_copies.stet checks that a `receive`, each kind of tick, a frozen `output`, a `rebuild`, a `resume`, and a dump or a mute, in time or late, typically takes less than half as long as one copy of a 64 MiB picture. It would miss a copy on a rarer path.
 - That a spare is blank or has aired, and how long its sound is.
 - That the example and the demo capture a whole sound into any spare.
-- That repeats land in a program's pauses with the default `calm`, and only on the demo's simulated studio and the shows in tests/show.tests.
+- That repeats land in a program's pauses with the default `calm`, and only on the demo's simulated studio and the shows in tests/show.tests and tests/search.tests.
 
 tests/rules.tests also runs generated sessions against a plain model, at 23.976, 25, 29.97, 59.94 and generated frame rates, with and without covers and freezes, and with spans that aren't whole ticks.
 

@@ -26,9 +26,9 @@ pub data Settings {
   delay: Span,    // How late the program runs when its margin is full.
   spacing: Span,  // The least time from one repeat to the next.
 
-  // A frame is calm if its movement and loudness add up to no more than this. Movement is the mean
-  // change in the picture's samples beyond `grain`, in 256ths of a level. Loudness is the sound's
-  // peak.
+  // A frame is calm if its movement and loudness add up to no more than this. Its change is the
+  // mean change in the picture's samples beyond `grain`, in 256ths of a level, and its movement is
+  // the largest change among itself and the two frames before it. Loudness is the sound's peak.
   calm: Size = 768,
 
   // How long to wait for a calm frame, before settling for a busy one in as long again. A calm
@@ -124,6 +124,10 @@ pub type Delay {
   now: Size = 0,            // The tick that goes out next.
   has_input: Bool = false,  // Whether a frame has come in on that tick.
 
+  // How much the picture changed on the last two frames that came in, even if they've been dumped.
+  last_change: u16 = 0,
+  change_before_last: u16 = 0,
+
   // How many ticks the recovery is behind its pace, counting from whichever tick makes that most.
   lag: Int = 0,
 
@@ -197,6 +201,9 @@ pub type Delay {
   claim every pub method except [tick, dump] { @source == old @source }
   claim every pub method except [tick, dump] { identical(@pacer, old @pacer) }
   claim every pub method except [tick, receive] { @has_input == old @has_input }
+  claim every pub method except [receive] {
+    @last_change == old @last_change and @change_before_last == old @change_before_last
+  }
 
 // Makes a delay, with all the memory that it will need. Every picture has to be the same size as
 // the holding one.
@@ -257,12 +264,14 @@ pub fn Delay.receive(edit self, edit frame: Frame) -> Int fails Rejected {
 
   claim every i in 0..old @tags.size { @holds_same(i, old self, i) }
 
-  // It's scored by its own sound, and by how far it is from the program's picture before it.
+  // It's scored by its own sound, and by the largest change among itself and the two before it.
   claim if succeeds {
     newest = old @tags.size
     previous = if newest == 0 { @aired } else { @frames.at(newest - 1) }
-    @tags.at(newest).movement
-        == activity.picture_change(previous.picture, old frame.picture, @grain)
+    @last_change == activity.picture_change(previous.picture, old frame.picture, @grain)
+      and @change_before_last == old @last_change
+      and @tags.at(newest).movement
+        == max(@last_change, max(old @last_change, old @change_before_last))
       and @tags.at(newest).loudness == activity.loudness(old frame.sound)
   }
 
@@ -277,12 +286,13 @@ pub fn Delay.receive(edit self, edit frame: Frame) -> Int fails Rejected {
   if @has_input { fail :second_in_one_tick }
   if frame.picture.size != @holding.picture.size { fail :wrong_picture_size }
 
-  var tag = Tag {
-    number: @now,
-    movement: activity.picture_change(@newest_picture(), frame.picture, @grain),
-    loudness: activity.loudness(frame.sound),
-  }
+  // Some feeds send each picture two or three times, so one that hasn't changed may not be still.
+  change = activity.picture_change(@newest_picture(), frame.picture, @grain)
+  movement = max(change, max(@last_change, @change_before_last))
+  @change_before_last = @last_change
+  @last_change = change
 
+  var tag = Tag { number: @now, movement, loudness: activity.loudness(frame.sound) }
   @frames.push(edit frame)
   @tags.push(edit tag)
 

@@ -54,7 +54,9 @@ test "at 29.97 frames a second, the delay and the spacing are rounded up" {
   var delay = Delay.new(settings, marked(holding_mark))
   expect delay.play(6) == "H H H H 0 1" and delay.protection() == 133_466us
   expect delay.dump(delay.last(delay.protection())) == :in_time(4)
-  expect delay.play(13) == "1r 6 7 7r 8 9 9r 10 11 11r 12 13 14"
+
+  // The picture jumps at the cut, so frames 6 to 8 give way to 9.
+  expect delay.play(13) == "1r 6 7 8 9 9r 10 11 11r 12 13 13r 14"
 }
 
 test "a source that starts late still gets the whole delay" {
@@ -231,7 +233,9 @@ const anything_is_calm = 100_000
 test "after a dump, spaced repeats restore the delay, and then stop" {
   var delay = running_delay(anything_is_calm)
   _ = delay.dump(delay.last(300ms))
-  expect delay.play(14) == "3 4 4r 8 9 9r 10 11 11r 12 13 14 15 16"
+
+  // The picture jumps at the cut, so frames 8 to 10 give way to 11.
+  expect delay.play(16) == "3 4 4r 8 9 10 11 11r 12 13 13r 14 15 16 17 18"
   expect delay.protection() == 500ms
 }
 
@@ -240,7 +244,7 @@ test "a frame is repeated only once, even with no spacing" {
   var delay = Delay.new(settings, marked(holding_mark))
   expect delay.play(4) == "H H H 0"
   _ = delay.dump(delay.last(300ms))
-  expect delay.play(7) == "0r 4 5 5r 6 6r 7"  // Frame 4 is busy, and gives way to 5.
+  expect delay.play(7) == "0r 4 4r 5 5r 6 7"
 }
 
 test "a dump of everything just before a tick leaves it the holding frame or a repeat" {
@@ -288,8 +292,8 @@ test "repeats also make up for frames that never came" {
 test "a repeat waits for a frame that's both still and quiet" {
   var delay = delay_of(500ms, calm: 768), repeated = List<Int>()
   for number in 0..40 {
-    // The picture stops in frames 10 to 14, the sound in 18 to 22, and both in 26 and 27.
-    is_still = number is 10..=14 | 26..=27
+    // The picture stops in frames 10 to 14 and 24 to 27, and the sound in 18 to 22, 26 and 27.
+    is_still = number is 10..=14 | 24..=27
     is_quiet = number is 18..=22 | 26..=27
     shade = if is_still { delay.newest_picture()[0] } else { delay.newest_picture()[0] +% 50 }
     var frame = Frame {
@@ -306,9 +310,10 @@ test "a repeat waits for a frame that's both still and quiet" {
   expect repeated == [27]
 }
 
-test "with nothing waiting, movement is measured from the frame that aired last" {
-  shade = each(u8(2), 0, 7, holding_mark)  // Frame 2 has aired, and 7 is the newest that's dumped.
-  var delay = running_delay(), frame = Frame { picture: [shade, shade], sound: [0] }
+test "with nothing waiting, a change is measured from the frame that aired last" {
+  // Frame 2 has aired, and 7 is the newest that's dumped. Each marked frame changed by 256.
+  shade = each(u8(2), 0, 4, 7, holding_mark)
+  var delay = running_delay(calm: 256), frame = Frame { picture: [shade, shade], sound: [0] }
   _ = delay.dump(delay.last(delay.protection()))
   if each(false, true) { expect delay.play(1, has_input: false) == "H" }
 
@@ -319,13 +324,17 @@ test "with nothing waiting, movement is measured from the frame that aired last"
   expect delay.output().source == if shade == 2 { :repeat(number) } else { :fresh(number + 1) }
 }
 
-// Whether a frame that follows the picture `before` is calm, and so is repeated at once.
+// Whether a frame that follows the still picture `before` is calm, and so is repeated at once.
 fn counts_as_calm(before: [u8], take frame: Frame) -> Bool {
   settings = Settings { rate: ten_a_second, delay: 100ms, spacing: 0s }
   var delay = Delay.new(settings, Frame.blank(before.size, 0))
-  var first = Frame { picture: before, sound: [] }
-  _ = delay.receive(edit first)
-  for _ in 0..3 { delay.tick() }  // This dropout empties the delay.
+  for _ in 0..3 {
+    var still = Frame { picture: before, sound: [] }
+    _ = delay.receive(edit still)
+    delay.tick()
+  }
+
+  for _ in 0..2 { delay.tick() }  // This dropout empties the delay.
 
   number = delay.receive(edit frame)
   delay.tick()

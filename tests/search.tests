@@ -136,8 +136,16 @@ test "they count as moving even if the frame that changed was dumped" {
   aired = run_show(
     500,
     [(250, :dump_last(400ms))],
-    number => shot(0, shade: if number == 249 { 200 } else { 100 }),
+    number => shot(
+      if number < 250 { 5000 } else { 0 },
+      shade: if number == 249 { 200 } else { 100 },
+    ),
   )
 
   expect aired.repeats[0] == Repeat { tick: 418, number: 252 }
+}
+
+test "a picture that's sent four times can count as still" {
+  aired = run_show(500, [(250, :dump_last(400ms))], number => shot(0, u8(number / 4 * 60 % 256)))
+  expect aired.repeats.size == 10 and aired.repeats.all(repeat => repeat.number % 4 == 3)
 }
