@@ -27,7 +27,7 @@ None.
 - Every span, in the settings or in `last`, is rounded up to whole ticks. Protection is rounded down to the microsecond.
 - Between `receive` and `tick`, the new frame is already waiting: it can be dumped or muted, and it counts as protection.
 - A frame is repeated at most once, straight after it airs, and not at all if a dump or a mute names it in between. A repeat carries its frame's own sound.
-- A calm frame gives way to a calmer one within the spacing, so a pause that fades steadily gets one repeat, at its end.
+- A calm frame gives way only to a calmer one within the spacing that the search can still reach. So a fading pause that was long waited for can get a repeat on its first frame.
 - If the first calm frame that's waiting would air too late for the pace, the search doesn't hold on until the last tick that it could. It takes the calmest busy frame that its patience finds.
 - For rule 16, the delay is whole again once a tick has chosen a frame that waited the whole `delay`. The protection already reads full on a cover's last tick, but a dump of the oldest frame just then keeps the search from starting afresh.
 - Every dump or mute that's accepted, even of an empty stretch, starts the pace afresh, with a whole `delay` to spend on waiting. So does a tick with no frame. `rebuild` and `resume` don't.

@@ -1,4 +1,5 @@
 # Reviews
+Since these were written, bugs 1, 3 and 4, the silenced program and the doubled pictures have been fixed. For bug 2, NOTES.md was corrected. The owner chose to leave the rest as it is.
 
 ## 2027-01-08, at 25efbf9
 I found two small bugs, both in which frame gets repeated. Nothing that was dumped or muted aired, no frame was lost, and nothing panicked.
