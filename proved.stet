@@ -558,6 +558,8 @@ fn margin_keeps_pace(edit delay: Delay, program: [Cue]) -> Bool fails Rejected {
   ticks_each = delay.pacer.spacing + 2 * delay.pacer.patience + 2
   var ticks = 0
   for cue in program {
+    invariant ticks_each == delay.pacer.pace() and delay.is_unbroken()
+    invariant delay.tags.size >= start
     invariant delay.tags.size == delay.full_margin
       or ticks - (delay.tags.size - start) * ticks_each <= delay.lag
 
@@ -571,6 +573,7 @@ fn margin_keeps_pace(edit delay: Delay, program: [Cue]) -> Bool fails Rejected {
     }
   }
 
+  prove delay.lag < ticks_each + delay.full_margin
   due = max(ticks - delay.full_margin, 0) / ticks_each
   delay.tags.size >= min(delay.full_margin, start + due)
 }
