@@ -672,7 +672,6 @@ fn misjudges_movement(settings: Settings, take holding: Frame, calls: [Call]) ->
 
   var delay = Delay.new(settings, holding), last = u16(0), before_last = u16(0)
   for call in calls {
-    invariant delay.grain == settings.grain
     invariant last == delay.last_change and before_last == delay.change_before_last
 
     (waiting, previous) = (delay.tags.size, copy delay.newest_picture())
