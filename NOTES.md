@@ -1,7 +1,7 @@
 # Notes
 
 ## Open questions about the spec
-None.
+- Is the delay whole again, for rule 16, on a cover's last tick? The protection already reads full then, but the search only starts afresh one tick later, when a frame airs after waiting the whole `delay`. So a dump of that frame in between is only sure of rule 17's one `patience`.
 
 ## Rules that must always hold
 1. Nothing that I dump ever airs, and no sound that I mute is heard.
@@ -29,7 +29,6 @@ None.
 - A frame is repeated at most once, straight after it airs, and not at all if a dump or a mute names it in between. A repeat carries its frame's own sound.
 - A calm frame gives way only to a calmer one within the spacing that the search can still reach. So a fading pause that was long waited for can get a repeat on its first frame.
 - If the first calm frame that's waiting would air too late for the pace, the search doesn't hold on until the last tick that it could. It takes the calmest busy frame that its patience finds.
-- For rule 16, the delay is whole again once a tick has chosen a frame that waited the whole `delay`. The protection already reads full on a cover's last tick, but a dump of the oldest frame just then keeps the search from starting afresh.
 - Every dump or mute that's accepted, even of an empty stretch, starts the pace afresh, with a whole `delay` to spend on waiting. So does a tick with no frame. `rebuild` and `resume` don't.
 - Repeats only happen on ticks when a frame comes in, so a program that has ended drains without any. They also make up for frames that never came.
 - If a dump between `receive` and `tick` leaves nothing waiting, that one tick airs the holding frame, or a repeat if the search picks one. Such a repeat wins nothing back, and still counts for the spacing. That's so even with a `floor` or in a rebuild, since a tick with nothing waiting starts no cover. The repeat doesn't count toward the `dwell`.
