@@ -38,7 +38,7 @@ fn main() {
 
 **Every capture sets its own sound's length.** The package can't know how long the next sound will be, and airs whatever length it's given. A spare's sound comes back with the length of the last frame that was in that buffer, even a dumped or muted one, or with the holding frame's length if the buffer hasn't been used yet.
 
-That program is example/main.stet. demo/main.stet runs a simulated studio through a delay, and draws what airs. Build it with `stet build demo/main.stet -o tmp/demo`, and run `tmp/demo`.
+The program above is in example/, and demo/main.stet runs a simulated studio through a delay, and draws what airs. Build it with `stet build demo/main.stet -o tmp/demo`, and run `tmp/demo`.
 
 ## Calls
 The package has no clock of its own. On each of your ticks, `receive` the frame that came in, if there was one, call `tick`, and air the `output`. A frame's number is the tick that it came in on, counted from 0.
