@@ -1,3 +1,5 @@
+import ./tests/show { Show, silence }
+
 // At ten frames a second, a tick is 100 ms.
 const ten_a_second = Rate { frames: 10 }
 const holding_mark: u8 = 255
@@ -356,60 +358,17 @@ test "in silence, a picture that changes by 7 is calm, and one that changes by 8
   expect counts_as_calm([100, 100, 100, 100], frame) == is_calm
 }
 
-// Returns a delay of seven seconds at 25 frames a second, whose margin is full.
-fn studio_delay() -> Delay {
-  settings = Settings { rate: Rate { frames: 25 }, delay: 7s, spacing: 200ms }
-  var delay = Delay.new(settings, marked(holding_mark))
-  for _ in 0..250 { delay.tick_still() }
-  delay
-}
-
-fn Delay.tick_still(edit self) {
-  var frame = marked(0)
-  _ = @receive(edit frame)
-  @tick()
-}
-
-test "repeats wait for the cut to air, so that no frame is later than the delay" {
-  var delay = studio_delay(), repeated = List<Int>()
-  expect delay.dump(delay.last(3s)) == :in_time(75)
-  for now in 250..1000 {
-    delay.tick_still()
-    if delay.output().source is :fresh(number) { expect now - number <= 7 * 25 }
-    if delay.output().source is :repeat(number) { repeated.push(number) }
-  }
-
-  expect repeated[0] == 174 and repeated.size == 75 and delay.protection() == 7s
-}
-
-test "speech isn't repeated while a pause is waiting to air" {
-  // Eight seconds of talk outlast the search's patience, and then there's a two-second pause.
-  var delay = studio_delay()
-  _ = delay.dump(delay.last(3s))
-  for now in 250..2500 {
-    var frame = Frame { picture: [0, 0], sound: [if now % 250 < 200 { 5000 } else { 0 }] }
-    _ = delay.receive(edit frame)
-    delay.tick()
-    if delay.output().source is :repeat(number) and delay.output().sound != [0] {
-      next_pause = number / 250 * 250 + 200
-      expect now < next_pause
-    }
-  }
-
-  expect delay.protection() == 7s
-}
-
 test "after a dropout, a dump of all the protection catches that much" {
-  var delay = studio_delay()
-  for _ in 0..50 { delay.tick() }
-  for _ in 0..25 { delay.tick_still() }
-  expect delay.protection() == 5s
-  expect delay.dump(delay.last(5s)) == :in_time(125) and delay.protection() == 0s
+  var show = Show.at(250, program: silence)
+  show.run_to(300, has_input: false)
+  show.run_to(325)
+  expect show.delay.protection() == 5s
+  expect show.dump_last(5s) == :in_time(125) and show.delay.protection() == 0s
 }
 
 test "a second dump of the last moments reaches back past the first" {
-  var delay = studio_delay()
-  expect delay.dump(delay.last(3s)) == :in_time(75) and delay.protection() == 4s
-  expect delay.dump(delay.last(3s)) == :in_time(75) and delay.protection() == 1s
-  expect delay.dump(delay.last(3s)) == :in_time(25) and delay.protection() == 0s
+  var show = Show.at(250, program: silence)
+  expect show.dump_last(3s) == :in_time(75) and show.delay.protection() == 4s
+  expect show.dump_last(3s) == :in_time(75) and show.delay.protection() == 1s
+  expect show.dump_last(3s) == :in_time(25) and show.delay.protection() == 0s
 }

@@ -1,0 +1,235 @@
+// Checks where a delay's repeats land. Every such test belongs here, under one of the headings.
+import airdelay { Frame, Settings }
+import ./show { Repeat, Show, shot, silence, speech, usual }
+
+// ---- When a repeat is allowed
+
+test "repeats wait for the cut to air, so that no frame is later than the delay" {
+  var show = Show.at(250, program: silence)
+  expect show.dump_last(3s) == :in_time(75)
+  for now in 250..1000 {
+    if show.airs_on(now) is :fresh(number) { expect now - number <= 7 * 25 }
+  }
+
+  expect show.repeats[0].number == 174 and show.repeats.size == 75 and show.delay.protection() == 7s
+}
+
+// ---- What counts as still and quiet
+
+// Until frame 300, this moves by so many pictures in so many frames.
+fn slow_feed(number: Int, pictures: Int, frames: Int) -> Frame {
+  shot(0, shade: u8(min(number, 300) * pictures / frames * 60 % 256))
+}
+
+test "pictures that are sent two or three times don't count as still" {
+  (pictures, frames) = each((1, 1), (1, 2), (2, 5), (1, 3))
+  var show = Show.at(250, program: slow_feed(_, pictures, frames))
+  _ = show.dump_last(400ms)
+  show.run_to(700)
+  expect show.repeats == List.filled_by(10, i => Repeat { tick: 469 + 5 * i, number: 303 + 4 * i })
+}
+
+fn quarter_rate_feed(number: Int) -> Frame { shot(0, shade: u8(number / 4 * 60 % 256)) }
+
+test "a picture that's sent four times can count as still" {
+  var show = Show.at(250, program: quarter_rate_feed)
+  _ = show.dump_last(400ms)
+  show.run_to(500)
+  expect show.repeats.size == 10 and show.repeats.all(repeat => repeat.number % 4 == 3)
+}
+
+fn one_change(number: Int, changed: Int) -> Frame {
+  shot(0, shade: if number < changed { 100 } else { 108 })
+}
+
+test "the two frames after a change count as moving, and the third doesn't" {
+  (changed, tick, first) = each((236, 415, 239), (237, 416, 250))
+  var show = Show.at(250, program: one_change(_, changed))
+  _ = show.dump_last(400ms)
+  show.run_to(500)
+  expect show.repeats[0] == Repeat { tick, number: first }
+}
+
+fn flash_then_pause(number: Int) -> Frame {
+  shot(if number < 250 { speech } else { 0 }, shade: if number == 249 { 200 } else { 100 })
+}
+
+test "the two frames after a change count as moving, even if the frame that changed was dumped" {
+  var show = Show.at(250, program: flash_then_pause)
+  _ = show.dump_last(400ms)
+  show.run_to(500)
+  expect show.repeats[0] == Repeat { tick: 418, number: 252 }
+}
+
+// ---- Finding the pauses in speech
+
+// Eight seconds of talk outlast the search's patience, and then there's a two-second pause.
+fn is_pause(number: Int) -> Bool { number % 250 >= 200 }
+
+fn voice(number: Int) -> i16 {
+  if is_pause(number) { 0 } else { speech }
+}
+
+fn interview(number: Int) -> Frame { shot(voice(number)) }
+
+// Dumps three seconds at tick 250, and returns the repeats that win them back. They have to be back
+// within `ticks` of the show's start.
+fn recovery(ticks: Int, take program: fn(Int) -> Frame) -> List<Repeat> {
+  var show = Show.at(250, usual, program)
+  expect show.dump_last(3s) == :in_time(75)
+  show.run_to(ticks)
+  expect show.repeats.size == 75 and show.delay.protection() == 7s
+  show.repeats
+}
+
+// The interview has its delay back 66 seconds after the dump, to the nearest second.
+const interview_ticks = 250 + 66 * 25 + 12
+
+fn interview_repeats() -> List<Repeat> { recovery(interview_ticks, interview) }
+
+test "an interview's speech is repeated just twice, and never while a pause is waiting" {
+  in_speech = interview_repeats().filter(repeat => not is_pause(repeat.number))
+  expect in_speech.size == 2
+  for repeat in in_speech {
+    // The frames from 175 to 249 were dumped.
+    for waiting in max(repeat.number, 250)..=repeat.tick { expect not is_pause(waiting) }
+  }
+}
+
+fn interview_after_silence(number: Int) -> Frame {
+  shot(if number < 250 { 0 } else { voice(number) })
+}
+
+test "speech isn't repeated while a pause is waiting to air" {
+  var show = Show.at(250, program: interview_after_silence)
+  _ = show.dump_last(3s)
+  for now in 250..2500 {
+    if show.airs_on(now) is :repeat(number) and show.delay.output().sound != [0] {
+      next_pause = number / 250 * 250 + 200
+      expect now < next_pause
+    }
+  }
+
+  expect show.delay.protection() == 7s
+}
+
+fn interview_on_16_channels(number: Int) -> Frame {
+  sound = List.filled_by(16, channel => if channel < 2 { voice(number) } else { 0 })
+  Frame { picture: [100, 100, 100, 100], sound }
+}
+
+test "a voice on two channels of 16 gets the same repeats as one alone" {
+  expect recovery(interview_ticks, interview_on_16_channels) == interview_repeats()
+}
+
+fn grainy_interview(number: Int) -> Frame {
+  picture = List.filled_by(4, at => u8(100 + 4 * ((number + at) % 2)))
+  Frame { picture, sound: [voice(number)] }
+}
+
+test "a grainy picture gets the same repeats as a clean one" {
+  expect recovery(interview_ticks, grainy_interview) == interview_repeats()
+}
+
+fn is_breath(number: Int) -> Bool { number % 175 >= 172 }
+
+fn hurried_talk(number: Int) -> Frame {
+  shot(if is_breath(number) { 0 } else { speech })
+}
+
+test "short pauses get most of the repeats, and don't hold up the pace" {
+  set_time_limit(120s)
+
+  // The cut has aired after 350 ticks, the pace is 157 ticks for each frame, and the delay is 175.
+  repeats = recovery(350 + 75 * 157 + 175, hurried_talk)
+  expect repeats.count(repeat => is_breath(repeat.number)) >= 60
+}
+
+// ---- What covers and later dumps do to a search
+
+fn talk_until(number: Int, end: Int) -> Frame {
+  shot(if number < end { speech } else { 0 })
+}
+
+test "a dump an hour after a rebuild has all its patience" {
+  set_time_limit(120s)
+  var show = Show.at(250, program: talk_until(_, 90_025))
+  _ = show.dump_last(3s)
+  show.run_to(425)
+  show.rebuild()
+  show.run_to(90_000)
+  show.dump_all()
+  show.run_to(90_100)
+  expect show.holds == [(425, 499, :holding)]
+  expect show.repeats[0] == Repeat { tick: 90_026, number: 90_025 }
+}
+
+test "a dump has all its patience after a cover at the floor has won the whole delay" {
+  var show = Show.at(250, Settings { ..usual, floor: 6.5s }, talk_until(_, 9190))
+  for tick in [250, 335, 9000] {
+    show.run_to(tick)
+    _ = show.dump_last(400ms)
+  }
+
+  show.run_to(9400)
+  expect show.holds == [(490, 509, :holding)]
+  expect show.repeats[0] == Repeat { tick: 9356, number: 9190 }
+}
+
+fn one_murmur(number: Int) -> Frame {
+  shot(if number == 260 { 1000 } else { speech })
+}
+
+test "after a rebuild, a search doesn't hold out for a frame as quiet as the last one passed" {
+  var show = Show.at(250, program: one_murmur)
+  _ = show.dump_last(3s)
+  show.run_to(425)
+  show.rebuild()
+  show.run_to(1000)
+  show.dump_all()
+  show.run_to(1200)
+  expect show.repeats[0] == Repeat { tick: 1075, number: 1074 }
+}
+
+test "a cover that wins back only part leaves the search as it was" {
+  var show = Show.at(250, Settings { ..usual, floor: 3.5s })
+  _ = show.dump_last(3s)
+  show.run_to(310)
+  _ = show.dump_last(600ms)
+  show.run_to(500)
+  expect show.holds == [(395, 419, :holding)]
+  expect show.repeats[0] == Repeat { tick: 451, number: 340 }
+}
+
+fn shout_then_pause(number: Int) -> Frame {
+  shot(match number {
+    419 => 30_000
+    490..=499 => 0
+    else => speech
+  })
+}
+
+test "a dump that takes away the awaited pause doesn't make a shout repeat" {
+  (dumps_all, number) = each((false, 420), (true, 585))
+  var show = Show.at(250, program: shout_then_pause)
+  _ = show.dump_last(400ms)
+  show.run_to(585)
+  if dumps_all { show.dump_all() } else { _ = show.dump_last(4s) }
+  show.run_to(600)
+  expect show.repeats[0] == Repeat { tick: 586, number }
+}
+
+fn ever_quieter(number: Int) -> Frame { shot(i16(9000 - number)) }
+
+test "a dump tops the search up to one patience, and leaves one that has more" {
+  // Each frame is quieter than the last, so the search takes its last chance. That's tick 565.
+  (dumped_at, span, tick) =
+    each((430, 40ms, 565), (490, 40ms, 565), (491, 40ms, 566), (560, 40ms, 635), (560, 0s, 565))
+
+  var show = Show.at(250, program: ever_quieter)
+  _ = show.dump_last(400ms)
+  show.run_to(dumped_at)
+  _ = show.dump_last(span)
+  show.run_to(700)
+  expect show.repeats[0].tick == tick
+}
