@@ -1,8 +1,79 @@
 // Checks where a delay's repeats land. Every such test belongs here, under one of the headings.
-import airdelay { Frame, Settings }
+import airdelay { Delay, Frame, Rate, Settings, Stretch }
+import ./marks { anything_is_calm, delay_of, feed, holding_mark, marked, play, running_delay }
 import ./show { Repeat, Show, shot, silence, speech, usual }
 
 // ---- When a repeat is allowed
+
+test "after a dump, spaced repeats restore the delay, and then stop" {
+  var delay = running_delay(anything_is_calm)
+  _ = delay.dump(delay.last(300ms))
+
+  // The picture jumps at the cut, so frames 8 to 10 give way to 11.
+  expect play(edit delay, 16) == "3 4 4r 8 9 10 11 11r 12 13 13r 14 15 16 17 18"
+  expect delay.protection() == 500ms
+}
+
+test "a frame is repeated only once, even with no spacing" {
+  settings = Settings {
+    rate: marks.ten_a_second,
+    delay: 300ms,
+    spacing: 0s,
+    patience: 0s,
+    grain: 0,
+  }
+
+  var delay = Delay.new(settings, marked(holding_mark))
+  expect play(edit delay, 4) == "H H H 0"
+  _ = delay.dump(delay.last(300ms))
+  expect play(edit delay, 7) == "0r 4 4r 5 5r 6 7"
+}
+
+test "a dump of everything just before a tick leaves it the holding frame or a repeat" {
+  (calm, aired) = each((0, "H"), (anything_is_calm, "2r"))
+  var delay = running_delay(calm)
+  feed(edit delay)
+  expect delay.dump(delay.last(delay.protection())) == :in_time(6)
+  expect play(edit delay, 1, has_input: false) == aired and delay.protection() == 0s
+  expect play(edit delay, 2) == "9 10"
+}
+
+test "the frame before a cut can be repeated" {
+  var delay = running_delay(anything_is_calm)
+  _ = delay.dump(Stretch { from: 3, to: 4 })
+  expect play(edit delay, 3) == "2r 4 5"
+}
+
+test "a frame that a late command named isn't repeated" {
+  var delay = running_delay(anything_is_calm)
+  _ = delay.dump(Stretch { from: 3, to: 4 })
+  stretch = Stretch { from: 2, to: 3 }
+  expect (if each(true, false) { delay.dump(stretch) } else { delay.mute(stretch) }) == :late(0)
+  expect play(edit delay, 3) == "4 4r 5"
+}
+
+test "a program that has ended drains without repeats" {
+  var delay = running_delay(anything_is_calm)
+  _ = delay.dump(delay.last(200ms))
+  expect play(edit delay, 5, has_input: false) == "3 4 5 H H"
+}
+
+test "repeats also make up for frames that never came" {
+  var delay = running_delay(anything_is_calm)
+  expect play(edit delay, 1, has_input: false) == "3"
+  expect play(edit delay, 7) == "4 5 6 7 7r 9 10" and delay.protection() == 500ms
+}
+
+test "at 29.97 frames a second, the delay and the spacing are rounded up" {
+  rate = Rate { frames: 30_000, seconds: 1001 }
+  settings = Settings { rate, delay: 101ms, spacing: 67ms, calm: anything_is_calm }
+  var delay = Delay.new(settings, marked(holding_mark))
+  expect play(edit delay, 6) == "H H H H 0 1" and delay.protection() == 133_466us
+  expect delay.dump(delay.last(delay.protection())) == :in_time(4)
+
+  // The picture jumps at the cut, so frames 6 to 8 give way to 9.
+  expect play(edit delay, 13) == "1r 6 7 8 9 9r 10 11 11r 12 13 13r 14"
+}
 
 test "repeats wait for the cut to air, so that no frame is later than the delay" {
   var show = Show.at(250, program: silence)
@@ -15,6 +86,80 @@ test "repeats wait for the cut to air, so that no frame is later than the delay"
 }
 
 // ---- What counts as still and quiet
+
+test "a muted frame counts as quiet, and its repeat is silent too" {
+  var delay = running_delay(calm: 256)  // That's how much a marked frame moves.
+  _ = delay.dump(Stretch { from: 3, to: 4 })
+  _ = delay.mute(Stretch { from: 5, to: 6 })
+  expect play(edit delay, 6) == "4 5m 5rm 6 7 8"
+}
+
+test "a repeat waits for a frame that's both still and quiet" {
+  var delay = delay_of(500ms, calm: 768), shade = u8(0), repeated = List<Int>()
+  for number in 0..40 {
+    // The picture stops in frames 10 to 14 and 24 to 27, and the sound in 18 to 22, 26 and 27.
+    is_still = number is 10..=14 | 24..=27
+    is_quiet = number is 18..=22 | 26..=27
+    if not is_still { shade = shade +% 50 }
+    var frame = Frame {
+      picture: [shade, shade],
+      sound: [if is_quiet { 30 - i16(number) } else { 5000 }],
+    }
+
+    _ = delay.receive(edit frame)
+    if number == 7 { _ = delay.dump(delay.last(200ms)) }
+    delay.tick()
+    if delay.output().source is :repeat(again) { repeated.push(again) }
+  }
+
+  expect repeated == [27]
+}
+
+test "with nothing waiting, a change is measured from the frame that aired last" {
+  // Frame 2 has aired, and 7 is the newest that's dumped. Each marked frame changed by 256.
+  shade = each(u8(2), 0, 4, 7, holding_mark)
+  var delay = running_delay(calm: 256), frame = Frame { picture: [shade, shade], sound: [0] }
+  _ = delay.dump(delay.last(delay.protection()))
+  if each(false, true) { expect play(edit delay, 1, has_input: false) == "H" }
+
+  number = delay.receive(edit frame)
+  delay.tick()
+  feed(edit delay)
+  delay.tick()
+  expect delay.output().source == if shade == 2 { :repeat(number) } else { :fresh(number + 1) }
+}
+
+// Whether a frame that follows the still picture `before` is calm, and so is repeated at once.
+fn counts_as_calm(before: [u8], take frame: Frame) -> Bool {
+  settings = Settings { rate: marks.ten_a_second, delay: 100ms, spacing: 0s }
+  var delay = Delay.new(settings, Frame.blank(before.size, 0))
+  for _ in 0..3 {
+    var still = Frame { picture: before, sound: [] }
+    _ = delay.receive(edit still)
+    delay.tick()
+  }
+
+  for _ in 0..2 { delay.tick() }  // This dropout empties the delay.
+
+  number = delay.receive(edit frame)
+  delay.tick()
+  _ = delay.receive(edit frame)
+  delay.tick()
+  delay.output().source == :repeat(number)
+}
+
+test "over a still picture, a click of 768 is calm, and one of 769 is busy" {
+  (click, is_calm) = each((768, true), (-768, true), (769, false), (-769, false))
+  var frame = Frame { picture: [100], sound: List.filled(1920, i16(0)) }
+  frame.sound[each(0, 1000, 1919)] = i16(click)
+  expect counts_as_calm([100], frame) == is_calm
+}
+
+test "in silence, a picture that changes by 7 is calm, and one that changes by 8 is busy" {
+  (level, is_calm) = each((107, true), (93, true), (108, false), (92, false))
+  frame = Frame { picture: List.filled(4, u8(level)), sound: [0] }
+  expect counts_as_calm([100, 100, 100, 100], frame) == is_calm
+}
 
 // Until frame 300, this moves by so many pictures in so many frames.
 fn slow_feed(number: Int, pictures: Int, frames: Int) -> Frame {
