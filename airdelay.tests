@@ -112,7 +112,7 @@ test "a capture that writes nothing can't bring a dumped frame back" {
   }
 }
 
-test "nor can it bring back the part of a late dump or mute that had aired" {
+test "a capture that writes nothing can't bring back the aired part of a late dump or mute" {
   // With a short margin, most of the spares hold frames that have only just aired.
   var delay = running_delay(), frame = Frame.blank(2, 1)
   _ = delay.dump(delay.last(400ms))

@@ -14,7 +14,7 @@ test "a push hands back a spare, and a pop keeps one" {
 type Capacity = Int where 1 <= it <= 5
 type Step = push | pop | remove(u8, u8)
 
-test "it behaves like a list" (capacity: Capacity, steps: List<Step>) {
+test "a ring behaves like a list" (capacity: Capacity, steps: List<Step>) {
   var ring = Ring<Int>.new(List.filled(capacity, -1)), model = List<Int>()
   for number, step in steps {
     var item = number

@@ -22,7 +22,7 @@ fn printed_with(take holding: Frame) -> Text {
   stdout.out.utf8_lossy()
 }
 
-test "it prints the same if the holding frame has no sound" {
+test "the demo prints the same if the holding frame has no sound" {
   set_time_limit(120s)
   soundless = Frame { picture: studio.blank_frame().picture, sound: [] }
   expect printed_with(soundless) == printed_with(studio.blank_frame())

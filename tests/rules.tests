@@ -395,7 +395,7 @@ test "any session keeps the rules" (setup: Setup, steps: List<Step>, slope: u8) 
   check_at_each_rate(Setup { ..setup, floor: 0 }, steps.filter(step => step != :rebuild), slope)
 }
 
-test "so does a long one, in which the rings go round many times" {
+test "a long session, in which the rings go round many times, keeps the rules" {
   (rate, fit) = each((Standard.pal.rate(), Fit.longest), (Standard.ntsc.rate(), Fit.shortest))
   setup = Setup { rate, fit, delay: 9, spacing: each(0, 4), patience: each(0, 3), grain: 4 }
   var session = Session.new(setup)
@@ -414,7 +414,7 @@ test "so does a long one, in which the rings go round many times" {
   session.drain()
 }
 
-test "so does one whose short pauses come too seldom to keep the pace" {
+test "a session whose short pauses come too seldom for the pace keeps the rules" {
   set_time_limit(120s)
   (delay, spacing, patience) = each((9, 0, 0), (9, 1, 1), (9, 4, 0), (9, 2, 2), (4, 0, 0))
   setup = Setup { rate: Standard.pal.rate(), fit: :longest, delay, spacing, patience, grain: 4 }
@@ -436,7 +436,7 @@ test "so does one whose short pauses come too seldom to keep the pace" {
   expect session.model.repeats.size > 50
 }
 
-test "so does a long one with many covers" {
+test "a long session with many covers keeps the rules" {
   var session = Session.new(Setup {
     rate: Standard.ntsc.rate(),
     fit: :shortest,
