@@ -183,3 +183,13 @@ test "a second dump of the last moments reaches back past the first" {
   expect show.dump_last(3s) == :in_time(75) and show.delay.protection() == 1s
   expect show.dump_last(3s) == :in_time(25) and show.delay.protection() == 0s
 }
+
+test "a dump that's sent again is late once the output has passed it, though none of it aired" {
+  var show = Show.at(250)
+  stretch = Stretch { from: 100, to: 150 }
+  expect show.dump(stretch) == :in_time(50)
+  expect show.airs_on(274) == :fresh(99)
+  expect show.dump(stretch) == :in_time(0)
+  expect show.airs_on(275) == :fresh(150)
+  expect show.dump(stretch) == :late(0)
+}

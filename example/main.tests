@@ -1,5 +1,22 @@
+import system { FakeLog, FakeStdout }
+
 const readme: [u8] = embed "../README.md"
 const program: [u8] = embed "main.stet"
+
+const printed: List<Text> = [
+  "holding: 40ms of protection",
+  "fresh(0): 2s of protection",
+  "fresh(50): 1s of protection",
+  "fresh(120): 1.2s of protection",
+  "fresh(160): 1.6s of protection",
+]
+
+test "the example prints just its five lines" {
+  var stdout = FakeStdout.new(), log = FakeLog.new()
+  code = with Console = edit stdout, Log = edit log { main() }
+  expect code == 0 and log.lines.is_empty()
+  expect stdout.out.utf8_lossy() == printed.join("\n") + "\n"
+}
 
 test "README.md's example is this program" {
   expect readme.contains(program.replace("import airdelay", "import studio/airdelay"))

@@ -1,7 +1,7 @@
 // Checks where a delay's repeats land. Every such test belongs here, under one of the headings.
 import airdelay { Delay, Frame, Rate, Settings, Stretch }
 import ./marks { anything_is_calm, delay_of, feed, holding_mark, marked, play, running_delay }
-import ./show { Repeat, Show, shot, silence, speech, usual }
+import ./show { Repeat, Show, shot, silence, speech, talk_until, usual }
 
 // ---- When a repeat is allowed
 
@@ -206,6 +206,28 @@ test "the two frames after a change count as moving, even if the frame that chan
   expect show.repeats[0] == Repeat { tick: 418, number: 252 }
 }
 
+fn change_before_dropout(number: Int, changed: Int) -> Frame {
+  shot(if number < 500 { speech } else { 0 }, shade: if number < changed { 100 } else { 200 })
+}
+
+test "a dropout doesn't make the last two changes count for any less" {
+  (changed, tick, number) = each((249, 503, 502), (247, 501, 500))
+  var show = Show.at(250, program: change_before_dropout(_, changed))
+  show.run_to(500, has_input: false)
+  show.run_to(600)
+  expect show.repeats[0] == Repeat { tick, number }
+}
+
+test "a rejected frame's picture doesn't count as a change" {
+  var show = Show.at(249, program: talk_until(_, 250))
+  show.receive(shot(speech))
+  expect show.receive(shot(speech, shade: 200)) fails :second_in_one_tick
+  show.run_to(250, has_input: false)
+  _ = show.dump_last(400ms)
+  show.run_to(500)
+  expect show.repeats[0] == Repeat { tick: 416, number: 250 }
+}
+
 // ---- Finding the pauses in speech
 
 // Eight seconds of talk outlast the search's patience, and then there's a two-second pause.
@@ -290,11 +312,27 @@ test "short pauses get most of the repeats, and don't hold up the pace" {
   expect repeats.count(repeat => is_breath(repeat.number)) >= 60
 }
 
-// ---- What covers and later dumps do to a search
-
-fn talk_until(number: Int, end: Int) -> Frame {
-  shot(if number < end { speech } else { 0 })
+// For 50 frames from `start`, the sound fades from 700 to 210.
+fn fading_pause(number: Int, start: Int) -> Frame {
+  shot(if start <= number < start + 50 { i16(700 - 10 * (number - start)) } else { speech })
 }
+
+test "a fading pause gets its first repeat at its end, if the search can reach that" {
+  var show = Show.at(250, program: fading_pause(_, 300))
+  _ = show.dump_last(3s)
+  show.run_to(600)
+  expect show.repeats[0] == Repeat { tick: 450, number: 349 }
+}
+
+test "a fading pause that was long waited for gets a repeat at each end" {
+  var show = Show.at(250, program: fading_pause(_, 400))
+  _ = show.dump_last(3s)
+  show.run_to(600)
+  expect show.repeats[0] == Repeat { tick: 501, number: 400 }
+  expect show.repeats[1] == Repeat { tick: 551, number: 449 }
+}
+
+// ---- What dumps and covers do to a search
 
 test "a dump an hour after a rebuild has all its patience" {
   set_time_limit(120s)
@@ -307,6 +345,23 @@ test "a dump an hour after a rebuild has all its patience" {
   show.run_to(90_100)
   expect show.holds == [(425, 499, :holding)]
   expect show.repeats[0] == Repeat { tick: 90_026, number: 90_025 }
+}
+
+test "the delay is only whole again once a frame has aired after waiting all of it" {
+  (dumped_at, tick, number) = each((501, 526, 525), (500, 501, 500))
+  var show = Show.at(250, program: talk_until(_, 525))
+  _ = show.dump_last(3s)
+  show.run_to(425)
+  show.rebuild()
+  show.run_to(500)
+  expect show.delay.protection() == 7s
+
+  show.run_to(dumped_at)
+  show.resume()
+  show.dump_all()
+  show.run_to(600)
+  expect show.holds == [(425, 499, :holding)]
+  expect show.repeats[0] == Repeat { tick, number }
 }
 
 test "a dump has all its patience after a cover at the floor has won the whole delay" {
@@ -362,6 +417,21 @@ test "a dump that takes away the awaited pause doesn't make a shout repeat" {
   if dumps_all { show.dump_all() } else { _ = show.dump_last(4s) }
   show.run_to(600)
   expect show.repeats[0] == Repeat { tick: 586, number }
+}
+
+fn murmur_then_shout(number: Int) -> Frame {
+  shot(match number {
+    260 => 1000
+    398..=399 => 30_000
+    else => speech
+  })
+}
+
+test "after a dump of everything there's little to look ahead at, so a shout can be repeated" {
+  var show = Show.at(250, program: murmur_then_shout)
+  show.dump_all()
+  show.run_to(500)
+  expect show.repeats[0] == Repeat { tick: 399, number: 398 }
 }
 
 fn ever_quieter(number: Int) -> Frame { shot(i16(9000 - number)) }

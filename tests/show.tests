@@ -14,9 +14,13 @@ pub fn shot(sound: i16, shade: u8 = 100) -> Frame {
   Frame { picture: List.filled(4, shade), sound: [sound] }
 }
 
-// A program gives the frame for each number. These two never change.
+// A program gives the frame for each number. These three have a still picture.
 pub fn talk(_number: Int) -> Frame { shot(speech) }
 pub fn silence(_number: Int) -> Frame { shot(0) }
+
+pub fn talk_until(number: Int, end: Int) -> Frame {
+  shot(if number < end { speech } else { 0 })
+}
 
 // The picture that went out with the holding frame's sound. A frozen one is known by its shade.
 pub type Picture = holding | frozen(u8)
