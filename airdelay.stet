@@ -23,7 +23,7 @@ pub type Span = rate.Span
 // Each span is rounded up to a whole number of ticks.
 pub data Settings {
   rate: Rate,
-  delay: Span,    // How late the program runs when its margin is full.
+  delay: Span,    // How late the program runs when it has all its protection.
   spacing: Span,  // The least time from one repeat to the next.
 
   // A frame is calm if its movement and loudness add up to no more than this. Its change is the
@@ -103,7 +103,7 @@ fn Tag.activity(self) -> Int { Int(@movement) + @loudness }
 
 pub type Delay {
   rate: Rate,
-  full_margin: Size,  // The delay that was asked for, in ticks.
+  delay_ticks: Size,  // The `delay` setting, in ticks.
   floor: Size,        // The fewest ticks that any frame waits.
   dwell: Ticks,
   freeze: Ticks,
@@ -139,12 +139,12 @@ pub type Delay {
   full_wait_until: Int = 0,
 }
   claim @frames.size == @tags.size
-  claim @frames.capacity() == @full_margin + 1 and @tags.capacity() == @full_margin + 1
+  claim @frames.capacity() == @delay_ticks + 1 and @tags.capacity() == @delay_ticks + 1
 
   // No frame waits for longer than was asked for, so there's always room for the next.
-  claim every i in 0..@tags.size { @now - @number_at(i) <= @full_margin }
-  claim @tags.size <= @full_margin + Int(@has_input)
-  claim @floor <= @full_margin
+  claim every i in 0..@tags.size { @now - @number_at(i) <= @delay_ticks }
+  claim @tags.size <= @delay_ticks + Int(@has_input)
+  claim @floor <= @delay_ticks
 
   // The frames wait in order, and they all came in after the one that aired last.
   claim every i in 0..@tags.size {
@@ -178,7 +178,7 @@ pub type Delay {
   // What was set up stays as it was.
   claim every pub method {
     @rate == old @rate
-      and @full_margin == old @full_margin
+      and @delay_ticks == old @delay_ticks
       and @floor == old @floor
       and @dwell == old @dwell
       and @freeze == old @freeze
@@ -209,27 +209,27 @@ pub type Delay {
 // the holding one.
 pub fn Delay.new(settings: Settings, take holding: Frame) -> Delay {
   claim result.rate == settings.rate and result.next_number() == 0
-  claim result.full_margin == settings.rate.ticks_covering(settings.delay)
+  claim result.delay_ticks == settings.rate.ticks_covering(settings.delay)
   claim result.tags.size == 0 and identical(result.holding, old holding)
   claim result.pacer.spacing == settings.rate.ticks_covering(settings.spacing)
   claim result.pacer.patience == settings.rate.ticks_covering(settings.patience)
   claim result.pacer.calm == settings.calm and result.grain == settings.grain
-  claim result.floor == min(settings.rate.ticks_covering(settings.floor), result.full_margin)
+  claim result.floor == min(settings.rate.ticks_covering(settings.floor), result.delay_ticks)
   claim result.dwell == settings.rate.ticks_covering(settings.dwell)
   claim result.freeze == settings.rate.ticks_covering(settings.freeze)
 
-  full_margin = Size.of(settings.rate.ticks_covering(settings.delay))
+  delay_ticks = Size.of(settings.rate.ticks_covering(settings.delay))
     else panic("the delay is too long to fit in memory")
 
   picture_size = holding.picture.size
   sound_size = holding.sound.size
 
   // The extra slot is for the frame that comes in just before the oldest goes out.
-  slots = full_margin + 1
+  slots = delay_ticks + 1
   Delay {
     rate: settings.rate,
-    full_margin,
-    floor: min(settings.rate.ticks_covering(settings.floor), full_margin),
+    delay_ticks,
+    floor: min(settings.rate.ticks_covering(settings.floor), delay_ticks),
     dwell: settings.rate.ticks_covering(settings.dwell),
     freeze: settings.rate.ticks_covering(settings.freeze),
     grain: settings.grain,
@@ -337,7 +337,7 @@ pub fn Delay.tick(edit self) {
   claim if (old self).must_cover() { @source is :holding and identical(@pacer, old @pacer) }
 
   // A frame that has waited the whole delay ends the search, and a cover that wins less doesn't.
-  claim if @source is :fresh(number) and old @now - number == @full_margin {
+  claim if @source is :fresh(number) and old @now - number == @delay_ticks {
     @pacer.is_unspent()
   } else if old @is_covering {
     identical(@pacer, old @pacer)
@@ -378,7 +378,7 @@ pub fn Delay.tick(edit self) {
     @tags.pop(edit @aired_tag)
 
     // A cover can make the delay whole partway through a search.
-    if @now - @aired_tag.number == @full_margin { @pacer.restart() }
+    if @now - @aired_tag.number == @delay_ticks { @pacer.restart() }
   }
 
   // The pace is promised from every tick, so getting ahead of it saves nothing up for later.
@@ -611,18 +611,18 @@ fn Delay.may_repeat(self) -> Bool {
 
   // A repeat makes every waiting frame a tick later. The ones from before a cut may be as late as
   // the delay allows already, even though few are waiting.
-  @tags.size == 0 or @now - @number_at(0) < @full_margin
+  @tags.size == 0 or @now - @number_at(0) < @delay_ticks
 }
 
-// Whether the pace is promised on this tick. It is if the margin is short, and every frame from the
-// oldest that's waiting to this tick's own is there.
+// Whether the pace is promised on this tick. It is if the protection is short, and every frame from
+// the oldest that's waiting to this tick's own is there.
 fn Delay.is_recovering(self) -> Bool {
-  0 < @tags.size <= @full_margin and @number_at(0) + @tags.size == @now + 1
+  0 < @tags.size <= @delay_ticks and @number_at(0) + @tags.size == @now + 1
 }
 
 // Returns how many ticks can go by without a repeat, before the next frame would be won back more
 // than one `delay` behind the pace.
-fn Delay.time_left(self) -> Int { @pacer.pace() + @full_margin - 1 - @lag }
+fn Delay.time_left(self) -> Int { @pacer.pace() + @delay_ticks - 1 - @lag }
 
 fn Delay.next_source(self) -> Source {
   if @tags.size == 0 or @must_cover() { :holding } else { :fresh(@number_at(0)) }
@@ -640,12 +640,12 @@ fn Delay.cover_left(self) -> Size {
   if too_soon_by == 0 and not @is_covering { return 0 }
 
   // The dwell can make a cover longer, but it can't make a frame later than the delay.
-  min(max(too_soon_by, @dwell - @held), @full_margin - waited)
+  min(max(too_soon_by, @dwell - @held), @delay_ticks - waited)
 }
 
 // Returns how many ticks the next frame to air has to have waited.
 fn Delay.least_wait(self) -> Size {
-  if @aired_tag.number < @full_wait_until { @full_margin } else { @floor }
+  if @aired_tag.number < @full_wait_until { @delay_ticks } else { @floor }
 }
 
 // Whether the picture that aired last stands in for the holding one. A dumped picture never does,
@@ -740,7 +740,7 @@ spec fn Delay.is_calm_chance(self) -> Bool {
     and not @must_cover()
     and @pacer.is_rested(@now)
     and @is_calm(@aired_tag)
-    and (@tags.size == 0 or @now - @number_at(0) < @full_margin)
+    and (@tags.size == 0 or @now - @number_at(0) < @delay_ticks)
     and every i in 0..min(@tags.size, @pacer.spacing) {
       @aired_tag.activity() <= @tags.at(i).activity()
     }

@@ -197,7 +197,7 @@ fn fails_to_air(edit delay: Delay, edit frame: Frame, calls: [Call]) -> Bool fai
     ticks += 1
   }
 
-  ticks > delay.full_margin and not has_aired
+  ticks > delay.delay_ticks and not has_aired
 }
 
 // Whenever the output gives a frame, it has the picture and the sound that it came in with. If it
@@ -252,15 +252,15 @@ fn airs_out_of_order(settings: Settings, take holding: Frame, calls: [Call]) -> 
 fn airs_off_time(settings: Settings, take holding: Frame, calls: [Call]) -> Bool {
   claim not result
 
-  limit = settings.rate.ticks_covering(settings.delay)
+  delay_ticks = settings.rate.ticks_covering(settings.delay)
   var delay = Delay.new(settings, holding), ticks = 0, is_first = true
   for call in calls {
-    invariant ticks == delay.now and limit == delay.full_margin
+    invariant ticks == delay.now and delay_ticks == delay.delay_ticks
     invariant is_first == (delay.aired_tag.number < 0)
 
     source = delay.make_call(call) else continue
     if source is :fresh(number) {
-      if ticks - number > limit or (is_first and ticks - number < limit) { return true }
+      if ticks - number > delay_ticks or (is_first and ticks - number < delay_ticks) { return true }
       is_first = false
     }
 
@@ -295,16 +295,16 @@ spec fn Rebuild.agrees_with(self, delay: Delay) -> Bool {
 fn airs_unprotected(settings: Settings, take holding: Frame, calls: [Call]) -> Bool {
   claim not result
 
-  whole = settings.rate.ticks_covering(settings.delay)
-  floor = min(settings.rate.ticks_covering(settings.floor), whole)
+  delay_ticks = settings.rate.ticks_covering(settings.delay)
+  floor = min(settings.rate.ticks_covering(settings.floor), delay_ticks)
   var delay = Delay.new(settings, holding), ticks = 0, rebuild = Rebuild {}
   for call in calls {
-    invariant ticks == delay.now and whole == delay.full_margin and floor == delay.floor
+    invariant ticks == delay.now and delay_ticks == delay.delay_ticks and floor == delay.floor
     invariant rebuild.agrees_with(delay)
 
     next_number = delay.next_number()
     source = delay.make_call(call)
-    promised = if rebuild.is_on { whole } else { floor }
+    promised = if rebuild.is_on { delay_ticks } else { floor }
     if source is some(:fresh(number)) and ticks - number < promised { return true }
     rebuild.follow(call, next_number, source)
     if call is :tick { ticks += 1 }
@@ -318,20 +318,20 @@ fn airs_unprotected(settings: Settings, take holding: Frame, calls: [Call]) -> B
 fn covers_wrongly(settings: Settings, take holding: Frame, calls: [Call]) -> Bool {
   claim not result
 
-  whole = settings.rate.ticks_covering(settings.delay)
+  delay_ticks = settings.rate.ticks_covering(settings.delay)
   floor = settings.rate.ticks_covering(settings.floor)
   dwell = settings.rate.ticks_covering(settings.dwell)
   var delay = Delay.new(settings, holding), rebuild = Rebuild {}
   var is_first = true, is_covering = false, in_a_row = 0
   for call in calls {
-    invariant whole == delay.full_margin and min(floor, whole) == delay.floor
+    invariant delay_ticks == delay.delay_ticks and min(floor, delay_ticks) == delay.floor
     invariant rebuild.agrees_with(delay) and is_first == (delay.aired_tag.number < 0)
     invariant dwell == delay.dwell and is_covering == delay.is_covering and in_a_row == delay.held
 
     has_frame = delay.tags.size > 0
     if call is :tick and has_frame {
       waited = delay.now - delay.number_at(0)
-      if waited >= whole {
+      if waited >= delay_ticks {
         is_covering = false
       } else if is_first or rebuild.is_on or waited < floor {
         is_covering = true
@@ -432,10 +432,10 @@ fn freezes_wrongly(settings: Settings, holding: Frame, calls: [Call]) -> Bool {
 fn stays_frozen(settings: Settings, take holding: Frame, calls: [Call]) -> Bool {
   claim not result
 
-  limit = settings.rate.ticks_covering(settings.freeze)
+  freeze = settings.rate.ticks_covering(settings.freeze)
   var delay = Delay.new(settings, holding), frozen_ticks = 0
   for call in calls {
-    invariant limit == delay.freeze and frozen_ticks <= min(delay.held, limit)
+    invariant freeze == delay.freeze and frozen_ticks <= min(delay.held, freeze)
 
     source = delay.make_call(call) else continue
     if source is not :holding {
@@ -445,7 +445,7 @@ fn stays_frozen(settings: Settings, take holding: Frame, calls: [Call]) -> Bool 
     }
   }
 
-  frozen_ticks > limit
+  frozen_ticks > freeze
 }
 
 // A delay and its twin with no freeze, given the same calls, differ only in the picture that goes
@@ -534,14 +534,14 @@ fn margin_comes_back(edit delay: Delay, program: [Frame]) -> Bool fails Rejected
   ticks_each = delay.pacer.spacing + 2 * delay.pacer.patience + 2
   var ticks = 0
   for shot in program {
-    invariant delay.tags.size == delay.full_margin
+    invariant delay.tags.size == delay.delay_ticks
       or ticks + delay.longest_search() < (delay.tags.size - start + 1) * ticks_each
 
     gave_way = delay.pass_through(shot)
     if not gave_way { ticks += 1 }
   }
 
-  delay.tags.size >= min(delay.full_margin, start + ticks / ticks_each)
+  delay.tags.size >= min(delay.delay_ticks, start + ticks / ticks_each)
 }
 
 // A tick with a frame, or one of the commands that don't start the pace afresh.
@@ -560,7 +560,7 @@ fn margin_keeps_pace(edit delay: Delay, program: [Cue]) -> Bool fails Rejected {
   for cue in program {
     invariant ticks_each == delay.pacer.pace() and delay.is_unbroken()
     invariant delay.tags.size >= start
-    invariant delay.tags.size == delay.full_margin
+    invariant delay.tags.size == delay.delay_ticks
       or ticks - (delay.tags.size - start) * ticks_each <= delay.lag
 
     match cue {
@@ -573,9 +573,9 @@ fn margin_keeps_pace(edit delay: Delay, program: [Cue]) -> Bool fails Rejected {
     }
   }
 
-  prove delay.lag < ticks_each + delay.full_margin
-  due = max(ticks - delay.full_margin, 0) / ticks_each
-  delay.tags.size >= min(delay.full_margin, start + due)
+  prove delay.lag < ticks_each + delay.delay_ticks
+  due = max(ticks - delay.delay_ticks, 0) / ticks_each
+  delay.tags.size >= min(delay.delay_ticks, start + due)
 }
 
 // A busy frame is only repeated while a calm one is waiting if the pace would be broken by the time
@@ -586,7 +586,7 @@ fn stutters_needlessly(settings: Settings, take holding: Frame, calls: [Call]) -
 
   var delay = Delay.new(settings, holding)
   ticks_each = delay.pacer.spacing + 2 * delay.pacer.patience + 2
-  var due = ticks_each + delay.full_margin
+  var due = ticks_each + delay.delay_ticks
   for call in calls {
     invariant ticks_each == delay.pacer.pace() and due == delay.now + delay.time_left() + 1
 
@@ -599,12 +599,12 @@ fn stutters_needlessly(settings: Settings, take holding: Frame, calls: [Call]) -
     keeps_promises = match call {
       :receive(_, _) | :rebuild | :resume => true
       :dump(stretch) | :mute(stretch) => stretch.to > delay.next_number()  // It will be refused.
-      :tick => 0 < waiting <= delay.full_margin and delay.number_at(0) + waiting > delay.now
+      :tick => 0 < waiting <= delay.delay_ticks and delay.number_at(0) + waiting > delay.now
     }
 
     if delay.make_call(call) is some(:repeat(_)) and should_wait { return true }
 
-    from_now = delay.now + ticks_each + delay.full_margin
+    from_now = delay.now + ticks_each + delay.delay_ticks
     if call is :tick and delay.tags.size == waiting { due += ticks_each }
     due = if keeps_promises { min(due, from_now) } else { from_now }
   }
@@ -617,11 +617,11 @@ fn stutters_needlessly(settings: Settings, take holding: Frame, calls: [Call]) -
 fn settles_too_soon(settings: Settings, take holding: Frame, calls: [Call]) -> Bool {
   claim not result
 
-  whole = settings.rate.ticks_covering(settings.delay)
+  delay_ticks = settings.rate.ticks_covering(settings.delay)
   patience = settings.rate.ticks_covering(settings.patience)
   var delay = Delay.new(settings, holding), since_whole = 0
   for call in calls {
-    invariant whole == delay.full_margin and patience == delay.pacer.patience
+    invariant delay_ticks == delay.delay_ticks and patience == delay.pacer.patience
     invariant 2 * patience - delay.pacer.chances_left() <= since_whole + Int(not delay.can_repeat)
 
     tick = delay.now
@@ -629,7 +629,7 @@ fn settles_too_soon(settings: Settings, take holding: Frame, calls: [Call]) -> B
     is_busy = delay.aired_tag.activity() > delay.pacer.calm
     if source is :repeat(_) and is_busy and since_whole < patience { return true }
     if source is :fresh(number) {
-      since_whole = if tick - number == whole { 0 } else { since_whole + 1 }
+      since_whole = if tick - number == delay_ticks { 0 } else { since_whole + 1 }
     }
   }
 
@@ -693,11 +693,11 @@ fn Delay.pass_through(edit self, shot: Frame) -> Bool fails Rejected {
   require @is_unbroken()
 
   claim if succeeds { @is_unbroken() and @tags.size >= old @tags.size }
-  claim if succeeds and @tags.size == old @tags.size and @tags.size < @full_margin {
+  claim if succeeds and @tags.size == old @tags.size and @tags.size < @delay_ticks {
     @longest_search() <= (old self).longest_search() - Int(not result)
   }
 
-  claim if succeeds and @tags.size < @full_margin {
+  claim if succeeds and @tags.size < @delay_ticks {
     @lag >= old @lag + 1 - (@tags.size - old @tags.size) * @pacer.pace()
   }
 
