@@ -13,9 +13,9 @@ part proved
 must only panic explicitly
 
 import ./activity
-import ./pacer { Pacer, Ticks }
-import ./rate
+import ./rate { Ticks }
 import ./ring { Ring }
+import ./search { Search }
 
 pub type Rate = rate.Rate
 pub type Span = rate.Span
@@ -109,7 +109,7 @@ pub type Delay {
   freeze: Ticks,
   grain: u8,
   holding: Frame,
-  pacer: Pacer,
+  search: Search,
 
   // The frames that are waiting to air, oldest first. The two rings move in step.
   frames: Ring<Frame>,
@@ -170,7 +170,7 @@ pub type Delay {
   claim if @can_repeat { @source is :fresh(_) }
   claim if @is_covering { @source is :holding }
   claim 0 <= @held <= @now and @full_wait_until >= 0
-  claim if @pacer.last_repeat is some(tick) { tick < @next_number() }
+  claim if @search.last_repeat is some(tick) { tick < @next_number() }
 
   // A search that waits for no more calm frames ends in time to keep the pace.
   claim 0 <= @lag <= @now and @longest_search() <= @time_left()
@@ -183,23 +183,23 @@ pub type Delay {
       and @dwell == old @dwell
       and @freeze == old @freeze
       and @grain == old @grain
-      and @pacer.spacing == old @pacer.spacing
-      and @pacer.patience == old @pacer.patience
-      and @pacer.calm == old @pacer.calm
+      and @search.spacing == old @search.spacing
+      and @search.patience == old @search.patience
+      and @search.calm == old @search.calm
       and identical(@holding, old @holding)
   }
 
   // Only a tick moves the program on, and only a mute changes the frame that's on air.
   claim every pub method except [tick] {
     @now == old @now
-      and @pacer.last_repeat == old @pacer.last_repeat
+      and @search.last_repeat == old @search.last_repeat
       and @aired_tag.number == old @aired_tag.number
       and (old @can_repeat or not @can_repeat)
   }
 
   claim every pub method except [tick, mute] { identical(@aired, old @aired) }
   claim every pub method except [tick, dump] { @source == old @source }
-  claim every pub method except [tick, dump] { identical(@pacer, old @pacer) }
+  claim every pub method except [tick, dump] { identical(@search, old @search) }
   claim every pub method except [tick, receive] { @has_input == old @has_input }
   claim every pub method except [receive] {
     @last_change == old @last_change and @change_before_last == old @change_before_last
@@ -211,9 +211,9 @@ pub fn Delay.new(settings: Settings, take holding: Frame) -> Delay {
   claim result.rate == settings.rate and result.next_number() == 0
   claim result.delay_ticks == settings.rate.ticks_covering(settings.delay)
   claim result.tags.size == 0 and identical(result.holding, old holding)
-  claim result.pacer.spacing == settings.rate.ticks_covering(settings.spacing)
-  claim result.pacer.patience == settings.rate.ticks_covering(settings.patience)
-  claim result.pacer.calm == settings.calm and result.grain == settings.grain
+  claim result.search.spacing == settings.rate.ticks_covering(settings.spacing)
+  claim result.search.patience == settings.rate.ticks_covering(settings.patience)
+  claim result.search.calm == settings.calm and result.grain == settings.grain
   claim result.floor == min(settings.rate.ticks_covering(settings.floor), result.delay_ticks)
   claim result.dwell == settings.rate.ticks_covering(settings.dwell)
   claim result.freeze == settings.rate.ticks_covering(settings.freeze)
@@ -234,7 +234,7 @@ pub fn Delay.new(settings: Settings, take holding: Frame) -> Delay {
     freeze: settings.rate.ticks_covering(settings.freeze),
     grain: settings.grain,
     holding,
-    pacer: Pacer.new(
+    search: Search.new(
       settings.rate.ticks_covering(settings.spacing),
       settings.rate.ticks_covering(settings.patience),
       settings.calm,
@@ -334,20 +334,20 @@ pub fn Delay.tick(edit self) {
     or (@source is :holding) == (old @tags.size == 0 or (old self).must_cover())
 
   // A cover repeats nothing, spends no patience and doesn't count for the spacing.
-  claim if (old self).must_cover() { @source is :holding and identical(@pacer, old @pacer) }
+  claim if (old self).must_cover() { @source is :holding and identical(@search, old @search) }
 
   // A frame that has waited the whole delay ends the search, and a cover that wins less doesn't.
   claim if @source is :fresh(number) and old @now - number == @delay_ticks {
-    @pacer.is_unspent()
+    @search.is_unspent()
   } else if old @is_covering {
-    identical(@pacer, old @pacer)
+    identical(@search, old @search)
   }
 
   // A repeat is of a frame that no command has withdrawn, and it keeps the spacing.
   claim if @source is :repeat(_) {
-    old @can_repeat and (old @pacer).is_rested(old @now) and @pacer.last_repeat == old @now
+    old @can_repeat and (old @search).is_rested(old @now) and @search.last_repeat == old @now
   } else {
-    @pacer.last_repeat == old @pacer.last_repeat
+    @search.last_repeat == old @search.last_repeat
   }
 
   // The search for a repeat goes by the frames' own scores.
@@ -364,7 +364,7 @@ pub fn Delay.tick(edit self) {
   must_cover = @must_cover()
   is_recovering = @is_recovering()
   is_repeat = @may_repeat()
-    and @pacer.offer(
+    and @search.offer(
       @now,
       @aired_tag.activity(),
       @tags.size,
@@ -378,11 +378,11 @@ pub fn Delay.tick(edit self) {
     @tags.pop(edit @aired_tag)
 
     // A cover can make the delay whole partway through a search.
-    if @now - @aired_tag.number == @delay_ticks { @pacer.restart() }
+    if @now - @aired_tag.number == @delay_ticks { @search.restart() }
   }
 
   // The pace is promised from every tick, so getting ahead of it saves nothing up for later.
-  earned = if @source is :fresh(_) { 0 } else { @pacer.pace() }
+  earned = if @source is :fresh(_) { 0 } else { @search.pace() }
   @lag = if is_recovering { max(@lag + 1 - earned, 0) } else { 0 }
 
   // A tick with nothing waiting counts toward the dwell, but neither starts a cover nor ends one.
@@ -468,10 +468,10 @@ pub fn Delay.dump(edit self, stretch: Stretch) -> Caught fails NotReceived {
   }
 
   // If it catches a frame, the search has at least one patience left. Any other is left alone.
-  claim if @tags.size < old @tags.size and (old @pacer).chances_left() < @pacer.patience {
-    @pacer.chances_left() == @pacer.patience
+  claim if @tags.size < old @tags.size and (old @search).chances_left() < @search.patience {
+    @search.chances_left() == @search.patience
   } else {
-    identical(@pacer, old @pacer)
+    identical(@search, old @search)
   }
 
   (from, to) = @locate(stretch)
@@ -480,7 +480,7 @@ pub fn Delay.dump(edit self, stretch: Stretch) -> Caught fails NotReceived {
   @tags.remove_range(from, to)
 
   // The search may have spent its chances on waiting for one of those frames.
-  if from < to { @pacer.top_up() }
+  if from < to { @search.top_up() }
 
   // Those frames are spares now, and so are any of the stretch that have left the air.
   mark_spares(edit @tags, stretch)
@@ -622,7 +622,7 @@ fn Delay.is_recovering(self) -> Bool {
 
 // Returns how many ticks can go by without a repeat, before the next frame would be won back more
 // than one `delay` behind the pace.
-fn Delay.time_left(self) -> Int { @pacer.pace() + @delay_ticks - 1 - @lag }
+fn Delay.time_left(self) -> Int { @search.pace() + @delay_ticks - 1 - @lag }
 
 fn Delay.next_source(self) -> Source {
   if @tags.size == 0 or @must_cover() { :holding } else { :fresh(@number_at(0)) }
@@ -720,7 +720,7 @@ spec fn Caught.is_right(self, delay: Delay, stretch: Stretch) -> Bool {
   }
 }
 
-spec fn Delay.is_calm(self, tag: Tag) -> Bool { tag.movement + tag.loudness <= @pacer.calm }
+spec fn Delay.is_calm(self, tag: Tag) -> Bool { tag.movement + tag.loudness <= @search.calm }
 
 spec fn Delay.has_calm_in_reach(self) -> Bool {
   any i in 0..min(@tags.size, @time_left()) { @is_calm(@tags.at(i)) }
@@ -728,8 +728,8 @@ spec fn Delay.has_calm_in_reach(self) -> Bool {
 
 // The most ticks that can go by before the search has no chances left.
 spec fn Delay.longest_search(self) -> Int {
-  rest = if @pacer.last_repeat is some(last) { last + @pacer.spacing - @now } else { 0 }
-  max(rest, Int(not @can_repeat)) + @pacer.chances_left()
+  rest = if @search.last_repeat is some(last) { last + @search.spacing - @now } else { 0 }
+  max(rest, Int(not @can_repeat)) + @search.chances_left()
 }
 
 // Whether a repeat is wanted and allowed, and the frame that aired last is calm, with none calmer
@@ -738,10 +738,10 @@ spec fn Delay.is_calm_chance(self) -> Bool {
   @has_input
     and @can_repeat
     and not @must_cover()
-    and @pacer.is_rested(@now)
+    and @search.is_rested(@now)
     and @is_calm(@aired_tag)
     and (@tags.size == 0 or @now - @number_at(0) < @delay_ticks)
-    and every i in 0..min(@tags.size, @pacer.spacing) {
+    and every i in 0..min(@tags.size, @search.spacing) {
       @aired_tag.activity() <= @tags.at(i).activity()
     }
 }
@@ -751,9 +751,9 @@ spec fn Delay.is_calm_chance(self) -> Bool {
 spec fn Delay.is_worth_repeating(self) -> Bool {
   score = @aired_tag.movement + @aired_tag.loudness
   is_calm = @is_calm(@aired_tag)
-  in_sight = min(@tags.size, @pacer.chances_left())
-  rivals = if is_calm { min(in_sight, @pacer.spacing) } else { in_sight }
-  (is_calm or @pacer.chances_left() <= @pacer.patience)
+  in_sight = min(@tags.size, @search.chances_left())
+  rivals = if is_calm { min(in_sight, @search.spacing) } else { in_sight }
+  (is_calm or @search.chances_left() <= @search.patience)
     and every i in 0..rivals { score <= @tags.at(i).movement + @tags.at(i).loudness }
 }
 

@@ -495,8 +495,8 @@ fn repeats_too_soon(settings: Settings, take holding: Frame, calls: [Call]) -> B
   var delay = Delay.new(settings, holding), ticks = 0
   var last_repeat: Int? = none
   for call in calls {
-    invariant ticks == delay.now and spacing == delay.pacer.spacing
-    invariant last_repeat == delay.pacer.last_repeat
+    invariant ticks == delay.now and spacing == delay.search.spacing
+    invariant last_repeat == delay.search.last_repeat
 
     source = delay.make_call(call) else continue
     if source is :repeat(_) {
@@ -531,7 +531,7 @@ fn margin_comes_back(edit delay: Delay, program: [Frame]) -> Bool fails Rejected
   claim if succeeds { result }
 
   start = delay.tags.size
-  ticks_each = delay.pacer.spacing + 2 * delay.pacer.patience + 2
+  ticks_each = delay.search.spacing + 2 * delay.search.patience + 2
   var ticks = 0
   for shot in program {
     invariant delay.tags.size == delay.delay_ticks
@@ -555,10 +555,10 @@ fn margin_keeps_pace(edit delay: Delay, program: [Cue]) -> Bool fails Rejected {
   claim if succeeds { result }
 
   start = delay.tags.size
-  ticks_each = delay.pacer.spacing + 2 * delay.pacer.patience + 2
+  ticks_each = delay.search.spacing + 2 * delay.search.patience + 2
   var ticks = 0
   for cue in program {
-    invariant ticks_each == delay.pacer.pace() and delay.is_unbroken()
+    invariant ticks_each == delay.search.pace() and delay.is_unbroken()
     invariant delay.tags.size >= start
     invariant delay.tags.size == delay.delay_ticks
       or ticks - (delay.tags.size - start) * ticks_each <= delay.lag
@@ -585,14 +585,14 @@ fn stutters_needlessly(settings: Settings, take holding: Frame, calls: [Call]) -
   claim not result
 
   var delay = Delay.new(settings, holding)
-  ticks_each = delay.pacer.spacing + 2 * delay.pacer.patience + 2
+  ticks_each = delay.search.spacing + 2 * delay.search.patience + 2
   var due = ticks_each + delay.delay_ticks
   for call in calls {
-    invariant ticks_each == delay.pacer.pace() and due == delay.now + delay.time_left() + 1
+    invariant ticks_each == delay.search.pace() and due == delay.now + delay.time_left() + 1
 
     waiting = delay.tags.size
     calm_at = delay.count_before_calm()
-    should_wait = delay.aired_tag.activity() > delay.pacer.calm
+    should_wait = delay.aired_tag.activity() > delay.search.calm
       and calm_at < waiting
       and delay.now + calm_at + 1 < due
 
@@ -621,12 +621,12 @@ fn settles_too_soon(settings: Settings, take holding: Frame, calls: [Call]) -> B
   patience = settings.rate.ticks_covering(settings.patience)
   var delay = Delay.new(settings, holding), since_whole = 0
   for call in calls {
-    invariant delay_ticks == delay.delay_ticks and patience == delay.pacer.patience
-    invariant 2 * patience - delay.pacer.chances_left() <= since_whole + Int(not delay.can_repeat)
+    invariant delay_ticks == delay.delay_ticks and patience == delay.search.patience
+    invariant 2 * patience - delay.search.chances_left() <= since_whole + Int(not delay.can_repeat)
 
     tick = delay.now
     source = delay.make_call(call) else continue
-    is_busy = delay.aired_tag.activity() > delay.pacer.calm
+    is_busy = delay.aired_tag.activity() > delay.search.calm
     if source is :repeat(_) and is_busy and since_whole < patience { return true }
     if source is :fresh(number) {
       since_whole = if tick - number == delay_ticks { 0 } else { since_whole + 1 }
@@ -642,12 +642,12 @@ fn settles_blindly(edit delay: Delay, stretch: Stretch, calls: [Call]) -> Bool f
   claim if succeeds { not result }
 
   if delay.dump(stretch) is :in_time(0) | :late(0) { return false }
-  var choices: Int = delay.pacer.patience
+  var choices: Int = delay.search.patience
   for call in calls {
-    invariant 0 <= choices <= delay.pacer.chances_left() + Int(not delay.can_repeat)
+    invariant 0 <= choices <= delay.search.chances_left() + Int(not delay.can_repeat)
 
     score = delay.aired_tag.activity()
-    has_better = score > delay.pacer.calm and delay.has_calmer(score, among: choices)
+    has_better = score > delay.search.calm and delay.has_calmer(score, among: choices)
     source = delay.make_call(call) else continue
     if source is :repeat(_) { return has_better }
     if source is :fresh(_) and choices > 0 { choices -= 1 }
@@ -698,12 +698,12 @@ fn Delay.pass_through(edit self, shot: Frame) -> Bool fails Rejected {
   }
 
   claim if succeeds and @tags.size < @delay_ticks {
-    @lag >= old @lag + 1 - (@tags.size - old @tags.size) * @pacer.pace()
+    @lag >= old @lag + 1 - (@tags.size - old @tags.size) * @search.pace()
   }
 
   var frame = Frame { picture: shot.picture, sound: shot.sound }
   _ = @receive(edit frame)
-  gives_way = @aired_tag.activity() > @pacer.calm and @count_before_calm() < @tags.size
+  gives_way = @aired_tag.activity() > @search.calm and @count_before_calm() < @tags.size
   @tick()
   gives_way
 }
@@ -719,7 +719,7 @@ fn Delay.count_before_calm(self) -> Size {
   claim result == @tags.size or @is_calm(@tags.at(result))
 
   for index in 0..@tags.size {
-    if @tags.at(index).activity() <= @pacer.calm { return index }
+    if @tags.at(index).activity() <= @search.calm { return index }
   }
 
   @tags.size

@@ -11,6 +11,9 @@ pub data Rate { frames: Term, seconds: Term = 1 }
 // A length of time that isn't negative.
 pub type Span = Duration where it >= 0s
 
+// A count of ticks, which is never more than a Duration's count of microseconds.
+pub type Ticks = Int where 0 <= it <= 1 << 60
+
 // Returns the fewest ticks that last at least this long.
 pub fn Rate.ticks_covering(self, span: Span) -> Int {
   claim 0 <= result <= span.micros()

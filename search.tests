@@ -3,10 +3,10 @@ const calm = 10
 // Offers each frame of a program in turn, and returns the positions of those that are repeated.
 // `sight` is how many frames are waiting, and `due` is the last position that keeps the pace.
 fn repeats(program: [Int], spacing: Int, patience: Int, sight: Int, due: Int = 99) -> List<Int> {
-  var pacer = Pacer.new(spacing, patience, calm), chosen = List<Int>()
+  var search = Search.new(spacing, patience, calm), chosen = List<Int>()
   for at, activity in program {
     waiting = min(sight, program.size - at - 1)
-    if pacer.offer(
+    if search.offer(
       at + chosen.size,
       activity,
       waiting,
@@ -66,12 +66,12 @@ test "a new search forgets the frames that the one before it passed" {
 }
 
 test "a search that's topped up still remembers the frames that it passed" {
-  var pacer = Pacer.new(spacing: 2, patience: 2, calm)
+  var search = Search.new(spacing: 2, patience: 2, calm)
   for now in 0..4 {
-    expect not pacer.offer(now, 40 + now, waiting: 0, time_left: 9, _ => 0)
+    expect not search.offer(now, 40 + now, waiting: 0, time_left: 9, _ => 0)
   }
 
-  pacer.top_up()
-  expect not pacer.offer(4, 90, waiting: 0, time_left: 9, _ => 0)
-  expect pacer.offer(5, 40, waiting: 0, time_left: 9, _ => 0)
+  search.top_up()
+  expect not search.offer(4, 90, waiting: 0, time_left: 9, _ => 0)
+  expect search.offer(5, 40, waiting: 0, time_left: 9, _ => 0)
 }

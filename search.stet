@@ -5,10 +5,9 @@
 // that it can find in as many frames again, unless there's time to wait for a calm one that has
 // come in by then.
 
-// A count of ticks, which is never more than a Duration's count of microseconds.
-pub type Ticks = Int where 0 <= it <= 1 << 60
+import ./rate { Ticks }
 
-pub type Pacer {
+pub type Search {
   pub readonly spacing: Ticks,
   pub readonly patience: Ticks,
   pub readonly calm: Int,                  // The most activity that counts as still and quiet.
@@ -19,17 +18,17 @@ pub type Pacer {
   lowest_passed: Int = Int.max_value(),
 } where 0 <= passed <= 2 * patience
 
-pub fn Pacer.new(spacing: Ticks, patience: Ticks, calm: Int) -> Pacer {
+pub fn Search.new(spacing: Ticks, patience: Ticks, calm: Int) -> Search {
   claim result.spacing == spacing and result.patience == patience and result.calm == calm
   claim result.chances_left() == 2 * patience
 
-  Pacer { spacing, patience, calm }
+  Search { spacing, patience, calm }
 }
 
 // Offers a frame for a repeat on the tick `now`, and returns whether to repeat it. `upcoming` gives
 // the activity of each of the `waiting` frames that will follow it. The search only outlasts its
 // patience for a calm frame among the first `time_left` of those.
-pub fn Pacer.offer(
+pub fn Search.offer(
   edit self,
   now: Size,
   activity: Int,
@@ -86,25 +85,25 @@ pub fn Pacer.offer(
 }
 
 // Ends this search, so that the next owes nothing to it. The spacing still holds.
-pub fn Pacer.restart(edit self) {
-  self = Pacer { spacing: @spacing, patience: @patience, calm: @calm, last_repeat: @last_repeat }
+pub fn Search.restart(edit self) {
+  self = Search { spacing: @spacing, patience: @patience, calm: @calm, last_repeat: @last_repeat }
 }
 
 // Leaves this search at least one `patience` in which to settle on a frame.
-pub fn Pacer.top_up(edit self) { @passed = min(@passed, @patience) }
+pub fn Search.top_up(edit self) { @passed = min(@passed, @patience) }
 
 // Whether a repeat on this tick would keep the spacing.
-pub fn Pacer.is_rested(self, now: Size) -> Bool {
+pub fn Search.is_rested(self, now: Size) -> Bool {
   if @last_repeat is some(last) { now - last >= @spacing } else { true }
 }
 
 // Returns how many more frames this search may pass over, unless it's waiting for a calm one.
-pub fn Pacer.chances_left(self) -> Int { 2 * @patience - @passed }
+pub fn Search.chances_left(self) -> Int { 2 * @patience - @passed }
 
 // Returns the promised pace of recovery, in ticks for each missing frame.
-pub fn Pacer.pace(self) -> Int { @spacing + 2 * @patience + 2 }
+pub fn Search.pace(self) -> Int { @spacing + 2 * @patience + 2 }
 
-fn Pacer.is_best_chance(
+fn Search.is_best_chance(
   self,
   activity: Int,
   waiting: Size,
@@ -138,4 +137,4 @@ fn is_lowest(activity: Int, count: Int, upcoming: pure fn(Int) -> Int) -> Bool {
 }
 
 // Whether the search has all its patience, and remembers no frame.
-pub spec fn Pacer.is_unspent(self) -> Bool { @passed == 0 and @lowest_passed == Int.max_value() }
+pub spec fn Search.is_unspent(self) -> Bool { @passed == 0 and @lowest_passed == Int.max_value() }
