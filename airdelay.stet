@@ -13,6 +13,7 @@ part proved
 must only panic explicitly
 
 import ./activity
+import ./pace { Pace }
 import ./rate { Ticks }
 import ./ring { Ring }
 import ./search { Search }
@@ -110,6 +111,7 @@ pub type Delay {
   grain: u8,
   holding: Frame,
   search: Search,
+  pace: Pace,
 
   // The frames that are waiting to air, oldest first. The two rings move in step.
   frames: Ring<Frame>,
@@ -127,9 +129,6 @@ pub type Delay {
   // How much the picture changed on the last two frames that came in, even if they've been dumped.
   last_change: u16 = 0,
   change_before_last: u16 = 0,
-
-  // How many ticks the recovery is behind its pace, counting from whichever tick makes that most.
-  lag: Int = 0,
 
   is_covering: Bool = false,  // Whether a cover has started, and no frame has aired since.
   held: Int = 0,              // How many of the latest ticks in a row chose the holding frame.
@@ -172,8 +171,12 @@ pub type Delay {
   claim 0 <= @held <= @now and @full_wait_until >= 0
   claim if @search.last_repeat is some(tick) { tick < @next_number() }
 
+  // The pace follows from the settings.
+  claim @pace.ticks_each == @search.spacing + 2 * @search.patience + 2
+  claim @pace.delay_ticks == @delay_ticks
+
   // A search that waits for no more calm frames ends in time to keep the pace.
-  claim 0 <= @lag <= @now and @longest_search() <= @time_left()
+  claim 0 <= @pace.lag <= @now and @longest_search() <= @pace.time_left()
 
   // What was set up stays as it was.
   claim every pub method {
@@ -221,6 +224,8 @@ pub fn Delay.new(settings: Settings, take holding: Frame) -> Delay {
   delay_ticks = Size.of(settings.rate.ticks_covering(settings.delay))
     else panic("the delay is too long to fit in memory")
 
+  spacing = settings.rate.ticks_covering(settings.spacing)
+  patience = settings.rate.ticks_covering(settings.patience)
   picture_size = holding.picture.size
   sound_size = holding.sound.size
 
@@ -234,11 +239,8 @@ pub fn Delay.new(settings: Settings, take holding: Frame) -> Delay {
     freeze: settings.rate.ticks_covering(settings.freeze),
     grain: settings.grain,
     holding,
-    search: Search.new(
-      settings.rate.ticks_covering(settings.spacing),
-      settings.rate.ticks_covering(settings.patience),
-      settings.calm,
-    ),
+    search: Search.new(spacing, patience, settings.calm),
+    pace: Pace.new(spacing, patience, delay_ticks),
     frames: Ring.new(List.filled_by(slots, _ => Frame.blank(picture_size, sound_size))),
     tags: Ring.new(List.filled(slots, Tag {})),
     aired: Frame.blank(picture_size, sound_size),
@@ -360,19 +362,20 @@ pub fn Delay.tick(edit self) {
   // Nor is a calm moment wasted.
   claim if (old self).is_calm_chance() { @source is :repeat(_) }
 
+  waited = @oldest_wait()
   next = @next_source()
   must_cover = @must_cover()
-  is_recovering = @is_recovering()
   is_repeat = @may_repeat()
     and @search.offer(
       @now,
       @aired_tag.activity(),
       @tags.size,
-      @time_left(),
+      @pace.time_left(),
       index => @tags.at(index).activity(),
     )
 
   @source = if is_repeat { :repeat(@aired_tag.number) } else { next }
+  @pace.count_tick(@tags.size, waited, wins_frame: @source is not :fresh(_))
   if @source is :fresh(_) {
     @frames.pop(edit @aired)
     @tags.pop(edit @aired_tag)
@@ -380,10 +383,6 @@ pub fn Delay.tick(edit self) {
     // A cover can make the delay whole partway through a search.
     if @now - @aired_tag.number == @delay_ticks { @search.restart() }
   }
-
-  // The pace is promised from every tick, so getting ahead of it saves nothing up for later.
-  earned = if @source is :fresh(_) { 0 } else { @search.pace() }
-  @lag = if is_recovering { max(@lag + 1 - earned, 0) } else { 0 }
 
   // A tick with nothing waiting counts toward the dwell, but neither starts a cover nor ends one.
   @is_covering = @source is :holding and (@is_covering or must_cover)
@@ -450,7 +449,7 @@ pub fn Delay.dump(edit self, stretch: Stretch) -> Caught fails NotReceived {
   claim never frees
   claim fails == (stretch.to > old @next_number())
   claim if fails { identical(self, old self) } else { result.is_right(old self, stretch) }
-  claim if succeeds { @lag == 0 }
+  claim if succeeds { @pace.lag == 0 }
   claim if succeeds {
     every i in 0..@tags.size { not stretch.has(@number_at(i)) }
   }
@@ -475,7 +474,7 @@ pub fn Delay.dump(edit self, stretch: Stretch) -> Caught fails NotReceived {
   }
 
   (from, to) = @locate(stretch)
-  @lag = 0  // The pace is only promised from the latest command.
+  @pace.restart()
   @frames.remove_range(from, to)
   @tags.remove_range(from, to)
 
@@ -502,7 +501,7 @@ pub fn Delay.mute(edit self, stretch: Stretch) -> Caught fails NotReceived {
   claim never frees
   claim fails == (stretch.to > old @next_number())
   claim if fails { identical(self, old self) } else { result.is_right(old self, stretch) }
-  claim if succeeds { @lag == 0 }
+  claim if succeeds { @pace.lag == 0 }
   claim @tags.size == old @tags.size
 
   claim if succeeds {
@@ -522,7 +521,7 @@ pub fn Delay.mute(edit self, stretch: Stretch) -> Caught fails NotReceived {
   }
 
   (from, to) = @locate(stretch)
-  @lag = 0  // The pace is only promised from the latest command.
+  @pace.restart()
   mute_waiting(edit @frames, edit @tags, from, to)
 
   // The frames that have left the air are spares, whose sound a partial capture would bring back.
@@ -614,15 +613,10 @@ fn Delay.may_repeat(self) -> Bool {
   @tags.size == 0 or @now - @number_at(0) < @delay_ticks
 }
 
-// Whether the pace is promised on this tick. It is if the protection is short, and every frame from
-// the oldest that's waiting to this tick's own is there.
-fn Delay.is_recovering(self) -> Bool {
-  0 < @tags.size <= @delay_ticks and @number_at(0) + @tags.size == @now + 1
+// Returns how many ticks the oldest waiting frame has waited, if there is one.
+fn Delay.oldest_wait(self) -> Size? {
+  if @tags.size == 0 { none } else { @now - @number_at(0) }
 }
-
-// Returns how many ticks can go by without a repeat, before the next frame would be won back more
-// than one `delay` behind the pace.
-fn Delay.time_left(self) -> Int { @search.pace() + @delay_ticks - 1 - @lag }
 
 fn Delay.next_source(self) -> Source {
   if @tags.size == 0 or @must_cover() { :holding } else { :fresh(@number_at(0)) }
@@ -723,7 +717,7 @@ spec fn Caught.is_right(self, delay: Delay, stretch: Stretch) -> Bool {
 spec fn Delay.is_calm(self, tag: Tag) -> Bool { tag.movement + tag.loudness <= @search.calm }
 
 spec fn Delay.has_calm_in_reach(self) -> Bool {
-  any i in 0..min(@tags.size, @time_left()) { @is_calm(@tags.at(i)) }
+  any i in 0..min(@tags.size, @pace.time_left()) { @is_calm(@tags.at(i)) }
 }
 
 // The most ticks that can go by before the search has no chances left.

@@ -558,10 +558,10 @@ fn margin_keeps_pace(edit delay: Delay, program: [Cue]) -> Bool fails Rejected {
   ticks_each = delay.search.spacing + 2 * delay.search.patience + 2
   var ticks = 0
   for cue in program {
-    invariant ticks_each == delay.search.pace() and delay.is_unbroken()
+    invariant ticks_each == delay.pace.ticks_each and delay.is_unbroken()
     invariant delay.tags.size >= start
     invariant delay.tags.size == delay.delay_ticks
-      or ticks - (delay.tags.size - start) * ticks_each <= delay.lag
+      or ticks - (delay.tags.size - start) * ticks_each <= delay.pace.lag
 
     match cue {
       :frame(shot) => {
@@ -573,7 +573,7 @@ fn margin_keeps_pace(edit delay: Delay, program: [Cue]) -> Bool fails Rejected {
     }
   }
 
-  prove delay.lag < ticks_each + delay.delay_ticks
+  prove delay.pace.lag < ticks_each + delay.delay_ticks
   due = max(ticks - delay.delay_ticks, 0) / ticks_each
   delay.tags.size >= min(delay.delay_ticks, start + due)
 }
@@ -588,7 +588,7 @@ fn stutters_needlessly(settings: Settings, take holding: Frame, calls: [Call]) -
   ticks_each = delay.search.spacing + 2 * delay.search.patience + 2
   var due = ticks_each + delay.delay_ticks
   for call in calls {
-    invariant ticks_each == delay.search.pace() and due == delay.now + delay.time_left() + 1
+    invariant ticks_each == delay.pace.ticks_each and due == delay.now + delay.pace.time_left() + 1
 
     waiting = delay.tags.size
     calm_at = delay.count_before_calm()
@@ -698,7 +698,7 @@ fn Delay.pass_through(edit self, shot: Frame) -> Bool fails Rejected {
   }
 
   claim if succeeds and @tags.size < @delay_ticks {
-    @lag >= old @lag + 1 - (@tags.size - old @tags.size) * @search.pace()
+    @pace.lag >= old @pace.lag + 1 - (@tags.size - old @tags.size) * @pace.ticks_each
   }
 
   var frame = Frame { picture: shot.picture, sound: shot.sound }

@@ -100,9 +100,6 @@ pub fn Search.is_rested(self, now: Size) -> Bool {
 // Returns how many more frames this search may pass over, unless it's waiting for a calm one.
 pub fn Search.chances_left(self) -> Int { 2 * @patience - @passed }
 
-// Returns the promised pace of recovery, in ticks for each missing frame.
-pub fn Search.pace(self) -> Int { @spacing + 2 * @patience + 2 }
-
 fn Search.is_best_chance(
   self,
   activity: Int,
