@@ -13,6 +13,7 @@ part proved
 must only panic explicitly
 
 import ./activity
+import ./freeze { Freeze }
 import ./pace { Pace }
 import ./rate { Ticks }
 import ./ring { Ring }
@@ -98,7 +99,12 @@ NotReceived is Shown {
 }
 
 // What the delay knows about a frame.
-type Tag { number: Int = -1, movement: u16 = 0, loudness: u16 = 0, is_dumped: Bool = false }
+type Tag {
+  number: Int = -1,
+  movement: u16 = 0,
+  loudness: u16 = 0,
+  needs_wipe: Bool = false,  // A dump has named it, so it's wiped before it's given out as a spare.
+}
 
 fn Tag.activity(self) -> Int { Int(@movement) + @loudness }
 
@@ -107,7 +113,7 @@ pub type Delay {
   delay_ticks: Size,  // The `delay` setting, in ticks.
   floor: Size,        // The fewest ticks that any frame waits.
   dwell: Ticks,
-  freeze: Ticks,
+  freeze: Freeze,
   grain: u8,
   holding: Frame,
   search: Search,
@@ -157,8 +163,8 @@ pub type Delay {
   claim every i in 0..@tags.size { @number_at(i) + (@tags.size - i) <= @next_number() }
   claim @aired_tag.number + @tags.size < @next_number()
 
-  // A dumped frame leaves the queue, so any that airs can be frozen until a later dump names it.
-  claim every i in 0..@tags.size { not @tags.at(i).is_dumped }
+  // A dumped frame leaves the queue, so any that airs is only wiped if a later dump names it.
+  claim every i in 0..@tags.size { not @tags.at(i).needs_wipe }
 
   // The pictures are all one size, so each can be compared with the one before.
   claim @aired.picture.size == @holding.picture.size
@@ -168,6 +174,7 @@ pub type Delay {
   claim if @source is :fresh(number) | :repeat(number) { number == @aired_tag.number }
   claim if @can_repeat { @source is :fresh(_) }
   claim if @is_covering { @source is :holding }
+  claim if @freeze.is_on { @source is :holding }
   claim 0 <= @held <= @now and @full_wait_until >= 0
   claim if @search.last_repeat is some(tick) { tick < @next_number() }
 
@@ -184,7 +191,7 @@ pub type Delay {
       and @delay_ticks == old @delay_ticks
       and @floor == old @floor
       and @dwell == old @dwell
-      and @freeze == old @freeze
+      and @freeze.length == old @freeze.length
       and @grain == old @grain
       and @search.spacing == old @search.spacing
       and @search.patience == old @search.patience
@@ -219,7 +226,7 @@ pub fn Delay.new(settings: Settings, take holding: Frame) -> Delay {
   claim result.search.calm == settings.calm and result.grain == settings.grain
   claim result.floor == min(settings.rate.ticks_covering(settings.floor), result.delay_ticks)
   claim result.dwell == settings.rate.ticks_covering(settings.dwell)
-  claim result.freeze == settings.rate.ticks_covering(settings.freeze)
+  claim result.freeze.length == settings.rate.ticks_covering(settings.freeze)
 
   delay_ticks = Size.of(settings.rate.ticks_covering(settings.delay))
     else panic("the delay is too long to fit in memory")
@@ -236,7 +243,7 @@ pub fn Delay.new(settings: Settings, take holding: Frame) -> Delay {
     delay_ticks,
     floor: min(settings.rate.ticks_covering(settings.floor), delay_ticks),
     dwell: settings.rate.ticks_covering(settings.dwell),
-    freeze: settings.rate.ticks_covering(settings.freeze),
+    freeze: Freeze.new(settings.rate.ticks_covering(settings.freeze)),
     grain: settings.grain,
     holding,
     search: Search.new(spacing, patience, settings.calm),
@@ -279,7 +286,7 @@ pub fn Delay.receive(edit self, edit frame: Frame) -> Int fails Rejected {
 
   // Nothing is copied into the spare. It comes back just as it was, or wiped if it was dumped.
   spec spare = (old @frames).slot(old @tags.size)
-  spec is_wiped = (old @tags).slot(old @tags.size).is_dumped
+  spec is_wiped = (old @tags).slot(old @tags.size).needs_wipe
 
   claim if succeeds {
     if is_wiped { frame.is_blank() } else { identical(frame, spare) }
@@ -300,7 +307,7 @@ pub fn Delay.receive(edit self, edit frame: Frame) -> Int fails Rejected {
 
   // A capture that only filled part of this spare would otherwise bring dumped material back. It's
   // wiped now and not in the dump, where hundreds of pictures at once would hold up the next tick.
-  if tag.is_dumped {
+  if tag.needs_wipe {
     frame.picture.fill(0)
     frame.sound.fill(0)
   }
@@ -324,7 +331,7 @@ pub fn Delay.tick(edit self) {
         and output.shows((old self).frames.at(0))
       :repeat(number) => number == old @aired_tag.number and output.shows(old @aired)
       :holding => output.sound == old @holding.sound
-        and output.picture == if @is_frozen() { old @aired.picture } else { old @holding.picture }
+        and output.picture == if @freeze.is_on { old @aired.picture } else { old @holding.picture }
     }
   }
 
@@ -387,6 +394,7 @@ pub fn Delay.tick(edit self) {
   // A tick with nothing waiting counts toward the dwell, but neither starts a cover nor ends one.
   @is_covering = @source is :holding and (@is_covering or must_cover)
   @held = if @source is :holding { @held + 1 } else { 0 }
+  @freeze.count_tick(@source is :holding)
 
   @can_repeat = @source is :fresh(_)
   @has_input = false
@@ -399,13 +407,13 @@ pub fn Delay.tick(edit self) {
 pub fn Delay.output(self) -> Output {
   claim never allocates
   claim result.source == @source and result.protection == @protection()
-  claim if @source is :holding and not @is_frozen() { result.shows(@holding) }
-  claim if @is_frozen() {
+  claim if @source is :holding and not @freeze.is_on { result.shows(@holding) }
+  claim if @freeze.is_on {
     result.picture == @aired.picture and result.sound == @holding.sound
   }
 
   frame = if @source is :holding { @holding } else { @aired }
-  picture = if @is_frozen() { @aired.picture } else { frame.picture }
+  picture = if @freeze.is_on { @aired.picture } else { frame.picture }
   Output { source: @source, picture, sound: frame.sound, protection: @protection() }
 }
 
@@ -486,9 +494,10 @@ pub fn Delay.dump(edit self, stretch: Stretch) -> Caught fails NotReceived {
 
   // The caller may not have aired the latest tick's frame yet.
   if stretch.has(@aired_tag.number) {
-    @aired_tag.is_dumped = true
+    @aired_tag.needs_wipe = true
     @source = :holding
     @can_repeat = false
+    @freeze.forbid()
   }
 
   @caught(stretch, to - from)
@@ -561,10 +570,10 @@ fn mark_spares(edit tags: Ring<Tag>, dumped: Stretch) {
     invariant every i in 0..tags.capacity() {
       tag = (old tags).slot(i)
       is_marked = tags.size <= i < index and dumped.has(tag.number)
-      identical(tags.slot(i), Tag { ..tag, is_dumped: tag.is_dumped or is_marked })
+      identical(tags.slot(i), Tag { ..tag, needs_wipe: tag.needs_wipe or is_marked })
     }
 
-    if dumped.has(tags.slot(index).number) { tags.slot(index).is_dumped = true }
+    if dumped.has(tags.slot(index).number) { tags.slot(index).needs_wipe = true }
   }
 }
 
@@ -640,13 +649,6 @@ fn Delay.cover_left(self) -> Size {
 // Returns how many ticks the next frame to air has to have waited.
 fn Delay.least_wait(self) -> Size {
   if @aired_tag.number < @full_wait_until { @delay_ticks } else { @floor }
-}
-
-// Whether the picture that aired last stands in for the holding one. A dumped picture never does,
-// even if it has aired once.
-fn Delay.is_frozen(self) -> Bool {
-  has_picture = @aired_tag.number >= 0 and not @aired_tag.is_dumped
-  @source is :holding and has_picture and 0 < @held <= @freeze
 }
 
 // Returns the range of positions in the rings at which a stretch's frames are waiting.

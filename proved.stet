@@ -12,12 +12,12 @@ fn Delay.make_call(edit self, call: Call) -> Source? {
   claim if result is some(:repeat(number)) { old @can_repeat and old @source == :fresh(number) }
   claim if @can_repeat { @source == (result else old @source) }
   claim if @can_repeat and result is none { old @can_repeat }
-  claim @freeze == old @freeze and identical(@holding, old @holding)
+  claim @freeze.length == old @freeze.length and identical(@holding, old @holding)
   claim if result is some(:fresh(_)) {
-    not @aired_tag.is_dumped
+    not @aired_tag.needs_wipe
   } else {
     is_named = call is :dump(stretch) and (old self).reaches(stretch, @aired_tag.number)
-    @aired_tag.is_dumped == (old @aired_tag.is_dumped or is_named)
+    @aired_tag.needs_wipe == (old @aired_tag.needs_wipe or is_named)
       and @aired.picture == old @aired.picture
   }
 
@@ -66,7 +66,7 @@ fn airs_after_dump(edit delay: Delay, stretch: Stretch, calls: [Call]) -> Bool f
 
     // A dumped frame that was on air stays withdrawn until the next takes its place.
     invariant if stretch.has(delay.aired_tag.number) {
-      delay.source is :holding and delay.aired_tag.is_dumped
+      delay.source is :holding and not delay.freeze.is_on and delay.freeze.ticks_left == 0
     }
 
     _ = delay.make_call(call)
@@ -171,7 +171,7 @@ spec fn Delay.keeps_track_of(self, cut: Frame, fate: Fate) -> Bool {
 
 // A buffer that has any of `cut` is tagged as part of the stretch, and has shared its fate.
 spec fn Tag.accounts_for(self, frame: Frame, cut: Frame, fate: Fate) -> Bool {
-  is_tagged = fate.stretch.has(@number) and (@is_dumped or not fate.is_dumped)
+  is_tagged = fate.stretch.has(@number) and (@needs_wipe or not fate.is_dumped)
   (is_tagged or not cut.has_picture(frame.picture))
     and ((is_tagged and not fate.is_muted) or not cut.has_sound(frame.sound))
 }
@@ -406,8 +406,10 @@ fn freezes_wrongly(settings: Settings, holding: Frame, calls: [Call]) -> Bool {
   var delay = Delay.new(settings, Frame { picture: holding.picture, sound: holding.sound })
   var latest = -1, latest_picture = List<u8>(), can_freeze = false, in_a_row = 0
   for call in calls {
-    invariant latest == delay.aired_tag.number and in_a_row == delay.held
-    invariant can_freeze == (latest >= 0 and not delay.aired_tag.is_dumped)
+    invariant latest == delay.aired_tag.number and freeze == delay.freeze.length
+    invariant delay.freeze.ticks_left == if can_freeze { max(freeze - in_a_row, 0) } else { 0 }
+    invariant delay.freeze.is_on == (can_freeze and 0 < in_a_row <= freeze)
+    invariant 0 <= in_a_row <= delay.now and (can_freeze or delay.source is :holding)
     invariant if can_freeze {
       latest_picture == delay.aired.picture and (delay.source is :holding) == (in_a_row > 0)
     }
@@ -435,7 +437,7 @@ fn stays_frozen(settings: Settings, take holding: Frame, calls: [Call]) -> Bool 
   freeze = settings.rate.ticks_covering(settings.freeze)
   var delay = Delay.new(settings, holding), frozen_ticks = 0
   for call in calls {
-    invariant freeze == delay.freeze and frozen_ticks <= min(delay.held, freeze)
+    invariant freeze == delay.freeze.length and frozen_ticks + delay.freeze.ticks_left <= freeze
 
     source = delay.make_call(call) else continue
     if source is not :holding {
@@ -457,7 +459,7 @@ fn freeze_changes_more(settings: Settings, holding: Frame, calls: [Call]) -> Boo
   var delay = Delay.new(settings, Frame { picture: holding.picture, sound: holding.sound })
   var twin = Delay.new(no_freeze, Frame { picture: holding.picture, sound: holding.sound })
   for call in calls {
-    invariant identical(twin, Delay { ..delay, freeze: 0 })
+    invariant identical(twin, Delay { ..delay, freeze: Freeze.new(0) })
 
     _ = delay.make_call(call)
     _ = twin.make_call(call)
