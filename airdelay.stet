@@ -13,9 +13,10 @@ part proved
 must only panic explicitly
 
 import ./activity
+import ./cover { Cover }
 import ./freeze { Freeze }
 import ./pace { Pace }
-import ./rate { Ticks }
+import ./rate
 import ./ring { Ring }
 import ./search { Search }
 
@@ -111,8 +112,7 @@ fn Tag.activity(self) -> Int { Int(@movement) + @loudness }
 pub type Delay {
   rate: Rate,
   delay_ticks: Size,  // The `delay` setting, in ticks.
-  floor: Size,        // The fewest ticks that any frame waits.
-  dwell: Ticks,
+  cover: Cover,
   freeze: Freeze,
   grain: u8,
   holding: Frame,
@@ -135,13 +135,6 @@ pub type Delay {
   // How much the picture changed on the last two frames that came in, even if they've been dumped.
   last_change: u16 = 0,
   change_before_last: u16 = 0,
-
-  is_covering: Bool = false,  // Whether a cover has started, and no frame has aired since.
-  held: Int = 0,              // How many of the latest ticks in a row chose the holding frame.
-
-  // Every frame waits the whole delay until one with at least this number has aired. At 0 that's
-  // just the first, so that a program starts out fully protected. A rebuild moves it on.
-  full_wait_until: Int = 0,
 }
   claim @frames.size == @tags.size
   claim @frames.capacity() == @delay_ticks + 1 and @tags.capacity() == @delay_ticks + 1
@@ -149,7 +142,7 @@ pub type Delay {
   // No frame waits for longer than was asked for, so there's always room for the next.
   claim every i in 0..@tags.size { @now - @number_at(i) <= @delay_ticks }
   claim @tags.size <= @delay_ticks + Int(@has_input)
-  claim @floor <= @delay_ticks
+  claim @cover.floor <= @delay_ticks and @cover.delay_ticks == @delay_ticks
 
   // The frames wait in order, and they all came in after the one that aired last.
   claim every i in 0..@tags.size {
@@ -173,9 +166,9 @@ pub type Delay {
   // The output is labeled with the number of the frame that it shows.
   claim if @source is :fresh(number) | :repeat(number) { number == @aired_tag.number }
   claim if @can_repeat { @source is :fresh(_) }
-  claim if @is_covering { @source is :holding }
+  claim if @cover.is_on { @source is :holding }
   claim if @freeze.is_on { @source is :holding }
-  claim 0 <= @held <= @now and @full_wait_until >= 0
+  claim 0 <= @cover.dwell - @cover.dwell_left <= @now and @cover.full_wait_until >= 0
   claim if @search.last_repeat is some(tick) { tick < @next_number() }
 
   // The pace follows from the settings.
@@ -189,8 +182,8 @@ pub type Delay {
   claim every pub method {
     @rate == old @rate
       and @delay_ticks == old @delay_ticks
-      and @floor == old @floor
-      and @dwell == old @dwell
+      and @cover.floor == old @cover.floor
+      and @cover.dwell == old @cover.dwell
       and @freeze.length == old @freeze.length
       and @grain == old @grain
       and @search.spacing == old @search.spacing
@@ -224,8 +217,8 @@ pub fn Delay.new(settings: Settings, take holding: Frame) -> Delay {
   claim result.search.spacing == settings.rate.ticks_covering(settings.spacing)
   claim result.search.patience == settings.rate.ticks_covering(settings.patience)
   claim result.search.calm == settings.calm and result.grain == settings.grain
-  claim result.floor == min(settings.rate.ticks_covering(settings.floor), result.delay_ticks)
-  claim result.dwell == settings.rate.ticks_covering(settings.dwell)
+  claim result.cover.floor == min(settings.rate.ticks_covering(settings.floor), result.delay_ticks)
+  claim result.cover.dwell == settings.rate.ticks_covering(settings.dwell)
   claim result.freeze.length == settings.rate.ticks_covering(settings.freeze)
 
   delay_ticks = Size.of(settings.rate.ticks_covering(settings.delay))
@@ -241,8 +234,11 @@ pub fn Delay.new(settings: Settings, take holding: Frame) -> Delay {
   Delay {
     rate: settings.rate,
     delay_ticks,
-    floor: min(settings.rate.ticks_covering(settings.floor), delay_ticks),
-    dwell: settings.rate.ticks_covering(settings.dwell),
+    cover: Cover.new(
+      delay_ticks,
+      floor: settings.rate.ticks_covering(settings.floor),
+      dwell: settings.rate.ticks_covering(settings.dwell),
+    ),
     freeze: Freeze.new(settings.rate.ticks_covering(settings.freeze)),
     grain: settings.grain,
     holding,
@@ -348,7 +344,7 @@ pub fn Delay.tick(edit self) {
   // A frame that has waited the whole delay ends the search, and a cover that wins less doesn't.
   claim if @source is :fresh(number) and old @now - number == @delay_ticks {
     @search.is_unspent()
-  } else if old @is_covering {
+  } else if old @cover.is_on {
     identical(@search, old @search)
   }
 
@@ -391,9 +387,7 @@ pub fn Delay.tick(edit self) {
     if @now - @aired_tag.number == @delay_ticks { @search.restart() }
   }
 
-  // A tick with nothing waiting counts toward the dwell, but neither starts a cover nor ends one.
-  @is_covering = @source is :holding and (@is_covering or must_cover)
-  @held = if @source is :holding { @held + 1 } else { 0 }
+  @cover.count_tick(@source is :holding, must_cover)
   @freeze.count_tick(@source is :holding)
 
   @can_repeat = @source is :fresh(_)
@@ -550,9 +544,10 @@ pub fn Delay.mute(edit self, stretch: Stretch) -> Caught fails NotReceived {
 pub fn Delay.rebuild(edit self) {
   claim never allocates
   claim never frees
-  claim identical(self, Delay { ..old self, full_wait_until: @full_wait_until })
+  claim identical(self, Delay { ..old self, cover: @cover })
+  claim @cover.differs_only_in_rebuild(old @cover)
 
-  @full_wait_until = @next_number()
+  @cover.rebuild(until: @next_number())
 }
 
 // Calls a rebuild off. The floor and the dwell still hold, and the program's first frame still
@@ -560,9 +555,10 @@ pub fn Delay.rebuild(edit self) {
 pub fn Delay.resume(edit self) {
   claim never allocates
   claim never frees
-  claim identical(self, Delay { ..old self, full_wait_until: @full_wait_until })
+  claim identical(self, Delay { ..old self, cover: @cover })
+  claim @cover.differs_only_in_rebuild(old @cover)
 
-  @full_wait_until = 0
+  @cover.resume()
 }
 
 fn mark_spares(edit tags: Ring<Tag>, dumped: Stretch) {
@@ -638,17 +634,7 @@ fn Delay.must_cover(self) -> Bool { @tags.size > 0 and @cover_left() > 0 }
 fn Delay.cover_left(self) -> Size {
   require @tags.size > 0
 
-  waited = @now - @number_at(0)
-  too_soon_by = max(@least_wait() - waited, 0)
-  if too_soon_by == 0 and not @is_covering { return 0 }
-
-  // The dwell can make a cover longer, but it can't make a frame later than the delay.
-  min(max(too_soon_by, @dwell - @held), @delay_ticks - waited)
-}
-
-// Returns how many ticks the next frame to air has to have waited.
-fn Delay.least_wait(self) -> Size {
-  if @aired_tag.number < @full_wait_until { @delay_ticks } else { @floor }
+  @cover.ticks_left(waited: @now - @number_at(0), last_aired: @aired_tag.number)
 }
 
 // Returns the range of positions in the rings at which a stretch's frames are waiting.

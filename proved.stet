@@ -285,9 +285,9 @@ fn Rebuild.follow(edit self, call: Call, next_number: Int, source: Source?) {
 
 spec fn Rebuild.agrees_with(self, delay: Delay) -> Bool {
   if @is_on {
-    delay.aired_tag.number < @first_after and delay.full_wait_until == @first_after
+    delay.aired_tag.number < @first_after and delay.cover.full_wait_until == @first_after
   } else {
-    delay.full_wait_until <= max(delay.aired_tag.number, 0)
+    delay.cover.full_wait_until <= max(delay.aired_tag.number, 0)
   }
 }
 
@@ -299,7 +299,7 @@ fn airs_unprotected(settings: Settings, take holding: Frame, calls: [Call]) -> B
   floor = min(settings.rate.ticks_covering(settings.floor), delay_ticks)
   var delay = Delay.new(settings, holding), ticks = 0, rebuild = Rebuild {}
   for call in calls {
-    invariant ticks == delay.now and delay_ticks == delay.delay_ticks and floor == delay.floor
+    invariant ticks == delay.now and delay_ticks == delay.delay_ticks and floor == delay.cover.floor
     invariant rebuild.agrees_with(delay)
 
     next_number = delay.next_number()
@@ -324,9 +324,10 @@ fn covers_wrongly(settings: Settings, take holding: Frame, calls: [Call]) -> Boo
   var delay = Delay.new(settings, holding), rebuild = Rebuild {}
   var is_first = true, is_covering = false, in_a_row = 0
   for call in calls {
-    invariant delay_ticks == delay.delay_ticks and min(floor, delay_ticks) == delay.floor
+    invariant delay_ticks == delay.delay_ticks and min(floor, delay_ticks) == delay.cover.floor
     invariant rebuild.agrees_with(delay) and is_first == (delay.aired_tag.number < 0)
-    invariant dwell == delay.dwell and is_covering == delay.is_covering and in_a_row == delay.held
+    invariant dwell == delay.cover.dwell and is_covering == delay.cover.is_on
+    invariant 0 <= in_a_row <= delay.now and delay.cover.dwell_left == max(dwell - in_a_row, 0)
 
     has_frame = delay.tags.size > 0
     if call is :tick and has_frame {
@@ -360,8 +361,8 @@ fn covers_unasked(settings: Settings, take holding: Frame, calls: [Call]) -> Boo
 
   var delay = Delay.new(settings, holding), is_first = true
   for call in calls {
-    invariant delay.floor == 0 and delay.full_wait_until == 0
-    invariant is_first == (delay.aired_tag.number < 0) and (is_first or not delay.is_covering)
+    invariant delay.cover.floor == 0 and delay.cover.full_wait_until == 0
+    invariant is_first == (delay.aired_tag.number < 0) and (is_first or not delay.cover.is_on)
 
     if call is :rebuild { return false }
     source = delay.make_call(call) else continue
