@@ -8,6 +8,18 @@ const run_size = 256
 // bands, and one run of each is read.
 const band_count = 1024
 
+// How much the picture changed on the last two frames that came in, even if they've been dumped.
+pub data RecentChanges { last: u16 = 0, before_last: u16 = 0 }
+
+// Notes the next frame's change, and returns its movement, which is the largest of the three. Some
+// feeds send each picture two or three times, so one that hasn't changed may not be still.
+pub fn RecentChanges.note(edit self, change: u16) -> u16 {
+  movement = max(change, max(@last, @before_last))
+  @before_last = @last
+  @last = change
+  movement
+}
+
 // Returns the mean of how far each sample's change exceeds `grain`, in 256ths of a level. It's
 // exact for pictures of up to 256 KiB, and an estimate for larger ones.
 pub simd fn picture_change(before: [u8], after: [u8], grain: u8) -> u16 {

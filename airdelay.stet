@@ -12,7 +12,7 @@ part proved
 // A panic would take the station off the air, so every index and sum has to be proved safe.
 must only panic explicitly
 
-import ./activity
+import ./activity { RecentChanges }
 import ./cover { Cover }
 import ./freeze { Freeze }
 import ./pace { Pace }
@@ -131,10 +131,7 @@ pub type Delay {
 
   now: Size = 0,            // The tick that goes out next.
   has_input: Bool = false,  // Whether a frame has come in on that tick.
-
-  // How much the picture changed on the last two frames that came in, even if they've been dumped.
-  last_change: u16 = 0,
-  change_before_last: u16 = 0,
+  changes: RecentChanges = RecentChanges {},
 }
   claim @frames.size == @tags.size
   claim @frames.capacity() == @delay_ticks + 1 and @tags.capacity() == @delay_ticks + 1
@@ -204,9 +201,7 @@ pub type Delay {
   claim every pub method except [tick, dump] { @source == old @source }
   claim every pub method except [tick, dump] { identical(@search, old @search) }
   claim every pub method except [tick, receive] { @has_input == old @has_input }
-  claim every pub method except [receive] {
-    @last_change == old @last_change and @change_before_last == old @change_before_last
-  }
+  claim every pub method except [receive] { @changes == old @changes }
 
 // Makes a delay, with all the memory that it will need. Every picture has to be the same size as
 // the holding one.
@@ -273,10 +268,10 @@ pub fn Delay.receive(edit self, edit frame: Frame) -> Int fails Rejected {
   claim if succeeds {
     newest = old @tags.size
     previous = if newest == 0 { @aired } else { @frames.at(newest - 1) }
-    @last_change == activity.picture_change(previous.picture, old frame.picture, @grain)
-      and @change_before_last == old @last_change
+    @changes.last == activity.picture_change(previous.picture, old frame.picture, @grain)
+      and @changes.before_last == old @changes.last
       and @tags.at(newest).movement
-        == max(@last_change, max(old @last_change, old @change_before_last))
+        == max(@changes.last, max(old @changes.last, old @changes.before_last))
       and @tags.at(newest).loudness == activity.loudness(old frame.sound)
   }
 
@@ -291,12 +286,8 @@ pub fn Delay.receive(edit self, edit frame: Frame) -> Int fails Rejected {
   if @has_input { fail :second_in_one_tick }
   if frame.picture.size != @holding.picture.size { fail :wrong_picture_size }
 
-  // Some feeds send each picture two or three times, so one that hasn't changed may not be still.
   change = activity.picture_change(@newest_picture(), frame.picture, @grain)
-  movement = max(change, max(@last_change, @change_before_last))
-  @change_before_last = @last_change
-  @last_change = change
-
+  movement = @changes.note(change)
   var tag = Tag { number: @now, movement, loudness: activity.loudness(frame.sound) }
   @frames.push(edit frame)
   @tags.push(edit tag)

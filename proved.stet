@@ -675,7 +675,7 @@ fn misjudges_movement(settings: Settings, take holding: Frame, calls: [Call]) ->
 
   var delay = Delay.new(settings, holding), last = u16(0), before_last = u16(0)
   for call in calls {
-    invariant last == delay.last_change and before_last == delay.change_before_last
+    invariant last == delay.changes.last and before_last == delay.changes.before_last
 
     (waiting, previous) = (delay.tags.size, copy delay.newest_picture())
     _ = delay.make_call(call)
