@@ -109,15 +109,15 @@ type Tag {
 
 fn Tag.activity(self) -> Int { Int(@movement) + @loudness }
 
+// A delay holds the frames and moves them along. Each of its other concerns has its own module.
 pub type Delay {
   rate: Rate,
   delay_ticks: Size,  // The `delay` setting, in ticks.
-  cover: Cover,
-  freeze: Freeze,
   grain: u8,
   holding: Frame,
-  search: Search,
-  pace: Pace,
+
+  now: Size = 0,            // The tick that goes out next.
+  has_input: Bool = false,  // Whether a frame has come in on that tick.
 
   // The frames that are waiting to air, oldest first. The two rings move in step.
   frames: Ring<Frame>,
@@ -129,9 +129,11 @@ pub type Delay {
   can_repeat: Bool = false,   // Whether it has aired just once, and no command has named it since.
   source: Source = :holding,  // What the latest tick chose, unless a dump has withdrawn it.
 
-  now: Size = 0,            // The tick that goes out next.
-  has_input: Bool = false,  // Whether a frame has come in on that tick.
-  changes: RecentChanges = RecentChanges {},
+  changes: RecentChanges,  // How much the picture is moving.
+  search: Search,          // Which frame to repeat next.
+  pace: Pace,              // How long that search can afford to wait.
+  cover: Cover,            // When to hold the oldest frame back.
+  freeze: Freeze,          // Which picture goes out with the holding frame's sound.
 }
   claim @frames.size == @tags.size
   claim @frames.capacity() == @delay_ticks + 1 and @tags.capacity() == @delay_ticks + 1
@@ -139,7 +141,6 @@ pub type Delay {
   // No frame waits for longer than was asked for, so there's always room for the next.
   claim every i in 0..@tags.size { @now - @number_at(i) <= @delay_ticks }
   claim @tags.size <= @delay_ticks + Int(@has_input)
-  claim @cover.floor <= @delay_ticks and @cover.delay_ticks == @delay_ticks
 
   // The frames wait in order, and they all came in after the one that aired last.
   claim every i in 0..@tags.size {
@@ -163,14 +164,21 @@ pub type Delay {
   // The output is labeled with the number of the frame that it shows.
   claim if @source is :fresh(number) | :repeat(number) { number == @aired_tag.number }
   claim if @can_repeat { @source is :fresh(_) }
+
+  // Covers and freezes only go on while the holding frame is up.
   claim if @cover.is_on { @source is :holding }
   claim if @freeze.is_on { @source is :holding }
+
+  // A cover goes by this delay's length, and its counts stay in range.
+  claim @cover.delay_ticks == @delay_ticks and @cover.floor <= @delay_ticks
   claim 0 <= @cover.dwell - @cover.dwell_left <= @now and @cover.full_wait_until >= 0
-  claim if @search.last_repeat is some(tick) { tick < @next_number() }
 
   // The pace follows from the settings.
   claim @pace.ticks_each == @search.spacing + 2 * @search.patience + 2
   claim @pace.delay_ticks == @delay_ticks
+
+  // The latest repeat is in the past.
+  claim if @search.last_repeat is some(tick) { tick < @next_number() }
 
   // A search that waits for no more calm frames ends in time to keep the pace.
   claim 0 <= @pace.lag <= @now and @longest_search() <= @pace.time_left()
@@ -229,19 +237,20 @@ pub fn Delay.new(settings: Settings, take holding: Frame) -> Delay {
   Delay {
     rate: settings.rate,
     delay_ticks,
+    grain: settings.grain,
+    holding,
+    frames: Ring.new(List.filled_by(slots, _ => Frame.blank(picture_size, sound_size))),
+    tags: Ring.new(List.filled(slots, Tag {})),
+    aired: Frame.blank(picture_size, sound_size),
+    changes: RecentChanges {},
+    search: Search.new(spacing, patience, settings.calm),
+    pace: Pace.new(spacing, patience, delay_ticks),
     cover: Cover.new(
       delay_ticks,
       floor: settings.rate.ticks_covering(settings.floor),
       dwell: settings.rate.ticks_covering(settings.dwell),
     ),
     freeze: Freeze.new(settings.rate.ticks_covering(settings.freeze)),
-    grain: settings.grain,
-    holding,
-    search: Search.new(spacing, patience, settings.calm),
-    pace: Pace.new(spacing, patience, delay_ticks),
-    frames: Ring.new(List.filled_by(slots, _ => Frame.blank(picture_size, sound_size))),
-    tags: Ring.new(List.filled(slots, Tag {})),
-    aired: Frame.blank(picture_size, sound_size),
   }
 }
 
@@ -357,33 +366,68 @@ pub fn Delay.tick(edit self) {
   claim if (old self).is_calm_chance() { @source is :repeat(_) }
 
   waited = @oldest_wait()
-  next = @next_source()
-  must_cover = @must_cover()
-  is_repeat = @may_repeat()
-    and @search.offer(
-      @now,
-      @aired_tag.activity(),
-      @tags.size,
-      @pace.time_left(),
-      index => @tags.at(index).activity(),
-    )
 
-  @source = if is_repeat { :repeat(@aired_tag.number) } else { next }
+  // Choose what goes out.
+  is_covered = @must_cover()
+  @source = if is_covered {
+    :holding
+  } else if @may_repeat() and offer_repeat(edit @search, @pace, @now, @aired_tag, @tags) {
+    :repeat(@aired_tag.number)
+  } else if @tags.size > 0 {
+    :fresh(@tags.at(0).number)
+  } else {
+    :holding
+  }
+
+  // Count the tick, while the queue is still as it began.
   @pace.count_tick(@tags.size, waited, wins_frame: @source is not :fresh(_))
+  @cover.count_tick(is_holding: @source is :holding, is_covered)
+  @freeze.count_tick(is_holding: @source is :holding)
+
+  // The delay is whole again, which a cover can bring about partway through a search.
+  if @source is :fresh(_) and waited == @delay_ticks { @search.restart() }
+
+  // Move the program on.
   if @source is :fresh(_) {
     @frames.pop(edit @aired)
     @tags.pop(edit @aired_tag)
-
-    // A cover can make the delay whole partway through a search.
-    if @now - @aired_tag.number == @delay_ticks { @search.restart() }
   }
-
-  @cover.count_tick(@source is :holding, must_cover)
-  @freeze.count_tick(@source is :holding)
 
   @can_repeat = @source is :fresh(_)
   @has_input = false
   @now += 1
+}
+
+// Returns how many ticks the oldest waiting frame has waited, if there is one.
+fn Delay.oldest_wait(self) -> Size? {
+  if @tags.size == 0 { none } else { @now - @number_at(0) }
+}
+
+// Whether a frame is waiting, and this tick has to hold it back.
+fn Delay.must_cover(self) -> Bool { @tags.size > 0 and @cover_left() > 0 }
+
+// Returns how many ticks, starting with this one, have to hold the oldest waiting frame back.
+fn Delay.cover_left(self) -> Size {
+  require @tags.size > 0
+
+  @cover.ticks_left(waited: @now - @number_at(0), last_aired: @aired_tag.number)
+}
+
+// Whether a tick that isn't covered may repeat the frame that aired last.
+fn Delay.may_repeat(self) -> Bool {
+  // A repeat only wins time back if a frame comes in meanwhile, so a program that has ended drains
+  // without any.
+  if not @has_input or not @can_repeat { return false }
+
+  // A repeat makes every waiting frame a tick later. The ones from before a cut may be as late as
+  // the delay allows already, even though few are waiting.
+  @tags.size == 0 or @now - @number_at(0) < @delay_ticks
+}
+
+// Offers the frame that aired last to the search, and returns whether to repeat it. This can't be a
+// method of Delay, whose claim about the pace doesn't hold again until the tick has been counted.
+fn offer_repeat(edit search: Search, pace: Pace, now: Size, aired: Tag, tags: Ring<Tag>) -> Bool {
+  search.offer(now, aired.activity(), tags.size, pace.time_left(), i => tags.at(i).activity())
 }
 
 // Returns what the latest tick chose to air. If that frame has since been muted it's silent, and if
@@ -596,36 +640,6 @@ fn mute_spares(edit frames: Ring<Frame>, tags: Ring<Tag>, muted: Stretch) {
 
     if muted.has(tags.slot(index).number) { frames.slot(index).sound.fill(0) }
   }
-}
-
-fn Delay.may_repeat(self) -> Bool {
-  // A repeat only wins time back if a frame comes in meanwhile, so a program that has ended drains
-  // without any.
-  if not @has_input or not @can_repeat { return false }
-  if @must_cover() { return false }
-
-  // A repeat makes every waiting frame a tick later. The ones from before a cut may be as late as
-  // the delay allows already, even though few are waiting.
-  @tags.size == 0 or @now - @number_at(0) < @delay_ticks
-}
-
-// Returns how many ticks the oldest waiting frame has waited, if there is one.
-fn Delay.oldest_wait(self) -> Size? {
-  if @tags.size == 0 { none } else { @now - @number_at(0) }
-}
-
-fn Delay.next_source(self) -> Source {
-  if @tags.size == 0 or @must_cover() { :holding } else { :fresh(@number_at(0)) }
-}
-
-// Whether a frame is waiting, and this tick has to hold it back.
-fn Delay.must_cover(self) -> Bool { @tags.size > 0 and @cover_left() > 0 }
-
-// Returns how many ticks, starting with this one, have to hold the oldest waiting frame back.
-fn Delay.cover_left(self) -> Size {
-  require @tags.size > 0
-
-  @cover.ticks_left(waited: @now - @number_at(0), last_aired: @aired_tag.number)
 }
 
 // Returns the range of positions in the rings at which a stretch's frames are waiting.
