@@ -211,8 +211,10 @@ pub type Delay {
   claim every pub method except [tick, receive] { @has_input == old @has_input }
   claim every pub method except [receive] { @changes == old @changes }
 
-// Makes a delay, with all the memory that it will need. Every picture has to be the same size as
-// the holding one.
+// Makes a delay. Every picture has to be the same size as the holding one.
+//
+// It allocates every buffer, but the system may only supply their memory as frames come in. So a
+// delay that's too large for memory can be accepted here, and run out later.
 pub fn Delay.new(settings: Settings, take holding: Frame) -> Delay {
   claim result.rate == settings.rate and result.next_number() == 0
   claim result.delay_ticks == settings.rate.ticks_covering(settings.delay)
@@ -298,12 +300,15 @@ pub fn Delay.receive(edit self, edit frame: Frame) -> Int fails Rejected {
   change = activity.picture_change(@newest_picture(), frame.picture, @grain)
   movement = @changes.note(change)
   var tag = Tag { number: @now, movement, loudness: activity.loudness(frame.sound) }
-  @frames.push(edit frame)
+
+  // Each ring swaps what it's given for its next spare, so from here on, `frame` is that spare.
+  spare_needs_wipe = @tags.slot(@tags.size).needs_wipe
   @tags.push(edit tag)
+  @frames.push(edit frame)
 
   // A capture that only filled part of this spare would otherwise bring dumped material back. It's
   // wiped now and not in the dump, where hundreds of pictures at once would hold up the next tick.
-  if tag.needs_wipe {
+  if spare_needs_wipe {
     frame.picture.fill(0)
     frame.sound.fill(0)
   }

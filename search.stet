@@ -117,12 +117,20 @@ fn Search.is_best_chance(
   if @passed < @patience { return false }
 
   // A calm frame that will air in time is worth the wait, however little patience is left.
-  if not is_lowest(@calm + 1, min(waiting, time_left), upcoming) { return false }
+  if @is_any_calm(min(waiting, time_left), upcoming) { return false }
 
   // After a large dump there's little to look ahead at, so the frames behind have to stand in for
   // the ones that haven't come in.
   is_promising = in_sight == @chances_left() or activity <= @lowest_passed
   is_promising and is_lowest(activity, in_sight, upcoming)
+}
+
+fn Search.is_any_calm(self, count: Int, upcoming: pure fn(Int) -> Int) -> Bool {
+  for index in 0..count {
+    if upcoming(index) <= @calm { return true }
+  }
+
+  false
 }
 
 fn is_lowest(activity: Int, count: Int, upcoming: pure fn(Int) -> Int) -> Bool {
