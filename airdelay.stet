@@ -8,6 +8,7 @@
 pub module
 
 part proved
+part laws/airing, laws/commands, laws/covers, laws/freezes, laws/recovery, laws/repeats, laws/spares
 
 // A panic would take the station off the air, so every index and sum has to be proved safe.
 must only panic explicitly
