@@ -7,9 +7,10 @@
 // - repeats.stet: the spacing, the search's patience, and movement.
 // - recovery.stet: the pace at which the protection comes back.
 //
-// Most are functions that make any calls in any order, and watch what airs. Nothing runs them:
-// they're only there to be proved. A session can stop after any call, so what a law finds at the
-// end of one holds all the way through.
+// Each law is a function that's named for a failure. It returns whether it saw that failure, and
+// claims that it never does. Nothing runs them: they're only there to be proved. Most make any
+// calls in any order, and watch what airs. A session can stop after any call, so what a law finds
+// at the end of one holds all the way through.
 part of airdelay
 
 type Call = receive(List<u8>, List<i16>) | tick | dump(Stretch) | mute(Stretch) | rebuild | resume

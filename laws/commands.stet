@@ -48,13 +48,13 @@ fn Output.is_from(self, stretch: Stretch) -> Bool {
 }
 
 // A dump of all the protection that's reported is in time, catches that much and leaves nothing.
-fn protection_holds(edit delay: Delay) -> Bool {
-  claim succeeds and result
+fn misreports_protection(edit delay: Delay) -> Bool {
+  claim succeeds and not result
 
   reported = delay.protection()
-  :in_time(count) = delay.dump(delay.last(reported)) else return false
+  :in_time(count) = delay.dump(delay.last(reported)) else return true
 
   // A Duration stops at about 36,000 years, so the longest may be less than what's waiting.
-  if reported.micros() == 1 << 60 { return true }
-  delay.tags.size == 0 and delay.rate.span_of(count) == reported
+  if reported.micros() == 1 << 60 { return false }
+  delay.tags.size != 0 or delay.rate.span_of(count) != reported
 }

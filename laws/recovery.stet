@@ -4,10 +4,10 @@ part of airdelay
 // Once the latest cut has aired, each missing frame is won back within `spacing`, twice `patience`
 // and two ticks, however busy the program is. That leaves out the ticks on which a busy frame gives
 // way to a calm one that's waiting.
-fn margin_comes_back(edit delay: Delay, program: [Frame]) -> Bool fails Rejected {
+fn recovers_too_slowly(edit delay: Delay, program: [Frame]) -> Bool fails Rejected {
   require delay.is_unbroken()
 
-  claim if succeeds { result }
+  claim if succeeds { not result }
 
   start = delay.tags.size
   ticks_each = delay.search.spacing + 2 * delay.search.patience + 2
@@ -20,18 +20,19 @@ fn margin_comes_back(edit delay: Delay, program: [Frame]) -> Bool fails Rejected
     if not gave_way { ticks += 1 }
   }
 
-  delay.tags.size >= min(delay.delay_ticks, start + ticks / ticks_each)
+  delay.tags.size < min(delay.delay_ticks, start + ticks / ticks_each)
 }
 
 // A tick with a frame, or one of the commands that don't start the pace afresh.
 type Cue = frame(Frame) | rebuild | resume
 
-// However the pauses fall, those ticks cost no more than one `delay` in all. That holds from any
-// tick after the cut has aired, and for any number of the missing frames.
-fn margin_keeps_pace(edit delay: Delay, program: [Cue]) -> Bool fails Rejected {
+// However the pauses fall, waiting for calm frames puts the recovery no more than one `delay`
+// behind its pace in all. That holds from any tick after the latest cut has aired, and for any
+// number of the missing frames.
+fn falls_behind_pace(edit delay: Delay, program: [Cue]) -> Bool fails Rejected {
   require delay.is_unbroken()
 
-  claim if succeeds { result }
+  claim if succeeds { not result }
 
   start = delay.tags.size
   ticks_each = delay.search.spacing + 2 * delay.search.patience + 2
@@ -54,7 +55,7 @@ fn margin_keeps_pace(edit delay: Delay, program: [Cue]) -> Bool fails Rejected {
 
   prove delay.pace.lag < ticks_each + delay.delay_ticks
   due = max(ticks - delay.delay_ticks, 0) / ticks_each
-  delay.tags.size >= min(delay.delay_ticks, start + due)
+  delay.tags.size < min(delay.delay_ticks, start + due)
 }
 
 // Runs one tick with a frame, which either wins a frame back or gets closer to it. It returns
