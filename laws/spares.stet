@@ -36,23 +36,10 @@ fn Delay.follow_call(edit self, call: Call, cut: Frame, edit fate: Fate) {
 
   claim @keeps_track_of(cut, fate)
 
-  match call {
-    :receive(picture, sound) => {
-      var frame = Frame { picture, sound }
-      _ = @receive(edit frame) catch _ { return }
-    }
-    :dump(stretch) => {
-      _ = @dump(stretch) catch _ { return }
-      if stretch == fate.stretch { fate.is_dumped = true }
-    }
-    :mute(stretch) => {
-      _ = @mute(stretch) catch _ { return }
-      if stretch == fate.stretch { fate.is_muted = true }
-    }
-    :rebuild => @rebuild()
-    :resume => @resume()
-    :tick => @tick()
-  }
+  is_accepted = fate.stretch.to <= @next_number()
+  _ = @make_call(call)
+  if is_accepted and call == :dump(fate.stretch) { fate.is_dumped = true }
+  if is_accepted and call == :mute(fate.stretch) { fate.is_muted = true }
 }
 
 fn Call.brings_in(self, cut: Frame) -> Bool {
