@@ -52,6 +52,11 @@ fn misreports_protection(edit delay: Delay) -> Bool {
   claim succeeds and not result
 
   reported = delay.protection()
+
+  // Rounding down to a span, and then up to ticks, loses none. Saying so shortens the proof.
+  prove reported.micros() == 1 << 60 or delay.rate.ticks_covering(reported) == delay.tags.size
+  prove delay.rate.ticks_covering(reported) <= delay.tags.size
+
   :in_time(count) = delay.dump(delay.last(reported)) else return true
 
   // A Duration stops at about 36,000 years, so the longest may be less than what's waiting.

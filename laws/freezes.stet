@@ -67,6 +67,9 @@ fn freeze_changes_more(settings: Settings, holding: Frame, calls: [Call]) -> Boo
 
     _ = delay.make_call(call)
     _ = twin.make_call(call)
+
+    // Settling what each chose first shortens the proof.
+    prove twin.source == delay.source and identical(twin.search, delay.search)
   }
 
   (output, plain) = (delay.output(), twin.output())
