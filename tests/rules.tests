@@ -149,59 +149,84 @@ fn Model.holding_shot(self) -> Shot {
   Shot { ..holding, picture: @frozen_picture() else holding.picture }
 }
 
+// Checks what a tick chose, then follows that choice, and checks what it left.
 fn Model.check_tick(edit self, output: Output) {
-  // The pace is promised from each tick that has a frame, once any cut or dropout has aired.
+  @promise_pace()
+  @check_cover(output.source)
+  @check_due_back(output.source)
+  if output.source is :fresh(number) { @check_fresh(number) }
+  if output.source is :repeat(number) { @check_repeat(number) }
+
+  @follow_tick(output.source)
+  @check_output(output)
+  @check_recovery()
+}
+
+// The pace is promised from each tick that has a frame, once any cut or dropout has aired.
+fn Model.promise_pace(edit self) {
   if @waiting.first() is some(next) and next.number + @waiting.size == @now + 1 {
     @starts.push(Start { tick: @now, margin: @waiting.size - 1 })
   } else {
     @starts.clear()
   }
+}
 
+fn Model.check_cover(self, source: Source) {
+  if not @waiting.is_empty() { expect (source is :holding) == @is_cover_due() }
+}
+
+// The program is back just when the countdown said.
+fn Model.check_due_back(self, source: Source) {
+  due = @due_back else return
+  expect if @now < due { source is :holding } else { source is :fresh(_) }
+}
+
+fn Model.check_fresh(self, number: Int) {
+  expect number == @waiting[0].number
+  expect @now - number <= @setup.delay
+  if @aired.is_empty() { expect @now - number == @setup.delay }
+}
+
+fn Model.check_repeat(self, number: Int) {
+  shot = @aired[@aired.size - 1]
+  expect number == shot.number and not @missed.has(number)
+  expect @source == :fresh(number) and @has_input
+  expect @repeats.all(tick => @now - tick >= @setup.spacing)
+  if not shot.is_calm() and @waiting.find_where(next => next.is_calm()) is some(at) {
+    // Waiting until that calm frame had aired would have broken the pace.
+    expect @is_overdue(@now + at + 1, @waiting.size - 1)
+  }
+}
+
+// The delay comes back at the promised pace, and never grows past the setting.
+fn Model.check_recovery(self) {
+  expect not @is_overdue(@now, @waiting.size) and @waiting.size <= @setup.delay
+}
+
+// Brings the model up to date with what a tick chose.
+fn Model.follow_tick(edit self, source: Source) {
   if not @waiting.is_empty() {
     if @is_cover_due() and not @is_covering { @covers += 1 }
     @is_covering = @is_cover_due()
-    expect (output.source is :holding) == @is_covering
   }
 
-  if @due_back is some(due) {
-    expect if @now < due { output.source is :holding } else { output.source is :fresh(_) }
-    if @now == due { @due_back = none }
-  }
+  if @due_back == @now { @due_back = none }
+  if source is :fresh(_) { @air_oldest() }
+  if source is :repeat(_) { @repeats.push(@now) }
 
-  match output.source {
-    :fresh(number) => {
-      shot = @waiting.remove(0)
-      expect number == shot.number and shot.is_shown_by(output)
-      expect @now - number <= @setup.delay
-      if @aired.is_empty() { expect @now - number == @setup.delay }
-      last = @aired.last() else holding.wiped()
-      @spares.push(if @dumped.has(last.number) { last.wiped() } else { last })
-      @aired.push(shot)
-      if @since_rebuild is some(numbers) and numbers.has(number) { @since_rebuild = none }
-    }
-    :repeat(number) => {
-      shot = @aired[@aired.size - 1]
-      expect number == shot.number and shot.is_shown_by(output) and not @missed.has(number)
-      expect @source == :fresh(number) and @has_input
-      if not shot.is_calm() and @waiting.find_where(next => next.is_calm()) is some(at) {
-        // Waiting until that calm frame had aired would have broken the pace.
-        expect @is_overdue(@now + at + 1, @waiting.size - 1)
-      }
-
-      expect @repeats.all(tick => @now - tick >= @setup.spacing)
-      @repeats.push(@now)
-    }
-    :holding => {}  // Its picture is checked below, once this tick has been counted.
-  }
-
-  expect output.protection == @setup.time_of(@waiting.size) and @waiting.size <= @setup.delay
-  @source = output.source
-  @chosen.push(output.source)
-  if output.source is :holding { expect @holding_shot().is_shown_by(output) }
+  @source = source
+  @chosen.push(source)
   if @frozen_picture() is not none { @frozen_ticks += 1 }
   @now += 1
   @has_input = false
-  expect not @is_overdue(@now, @waiting.size)
+}
+
+fn Model.air_oldest(edit self) {
+  shot = @waiting.remove(0)
+  last = @aired.last() else holding.wiped()
+  @spares.push(if @dumped.has(last.number) { last.wiped() } else { last })
+  if @since_rebuild is some(numbers) and numbers.has(shot.number) { @since_rebuild = none }
+  @aired.push(shot)
 }
 
 fn Model.check_command(edit self, stretch: Stretch, caught: Caught, is_dump: Bool) {
