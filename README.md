@@ -1,7 +1,19 @@
 # airdelay
-A broadcast safety delay, as a Stet package. It runs a live program a few seconds late, so that an operator can dump or mute a stretch before it airs. After a dump, it wins the time back by repeating frames where movement and sound are lowest. It can also cover with a holding frame, so that the program never airs unprotected, and freeze the picture so that a short gap is hardly seen. Frames and their audio wait in a ring of buffers that are swapped in and out, so no picture is copied.
+airdelay is a broadcast safety delay, written as a Stet package for other programs to import. It runs a live program a few seconds late, so that an operator can dump or mute a stretch before it airs. After a dump, it wins the time back by repeating frames where movement and sound are lowest. It can also put up a holding frame, so that the program never airs unprotected, and freeze the picture so that a short gap is hardly seen.
 
-Add it with `stet add DIR studio/airdelay`, where DIR is this folder.
+## Terms
+- A **frame** is one picture and its sound. The **holding frame** is one that you supply, such as a station's logo, to air when the program can't.
+- A **tick** is one step of your station's clock, so at 25 frames a second it lasts 40 ms. At most one frame comes in on each tick, and exactly one goes out.
+- The **protection** is how much of the program has come in and is still waiting to air, and so can still be dumped.
+- A **dump** throws away a stretch of waiting frames, and a **mute** erases just their sound.
+- A **cut** is the place where the program skips because of a dump. A **dropout** is one or more ticks on which no frame came in.
+- A **repeat** airs a frame a second time while a new one comes in, which wins back one frame of protection.
+- A **search** is how the delay chooses the next repeat. It looks for a **calm** frame, which is still and quiet, and settles for a **busy** one if it has waited too long.
+- A **cover** airs the holding frame while the protection builds up behind it.
+- A **spare** is the used or blank buffer that you get back in exchange for each frame, to capture the next one into. Buffers are swapped in and out like this so that no picture is copied.
+
+## Running the example
+This program delays ten seconds of a show by two seconds, and dumps one second of it on tick 100.
 
 ```stet
 import studio/airdelay { Delay, Frame, Rate, Settings }
@@ -36,9 +48,29 @@ fn main() {
 }
 ```
 
+It's in example/main.stet, and you can run it from this folder:
+
+```sh
+stet run example/main.stet
+```
+
+It prints what's on air on every 50th tick:
+
+```text
+holding: 40ms of protection
+fresh(0): 2s of protection
+fresh(50): 1s of protection
+fresh(120): 1.2s of protection
+fresh(160): 1.6s of protection
+```
+
+The holding frame airs while the delay fills, and `fresh(0)` is frame 0 airing for the first time. The dump then costs a second of protection, which repeats start to win back once the cut has reached the air.
+
 **Every capture sets its own sound's length.** The package can't know how long the next sound will be, and airs whatever length it's given. A spare's sound comes back with the length of the last frame that was in that buffer, even a dumped or muted one, or with the holding frame's length if the buffer hasn't been used yet.
 
-The program above is in example/, and demo/main.stet runs a simulated studio through a delay, and draws what airs. Build it with `stet build demo/main.stet -o tmp/demo`, and run `tmp/demo`.
+To use the package in your own project, run `stet add DIR studio/airdelay` there, where DIR is this folder.
+
+For a longer example, demo/main.stet runs a simulated studio through a delay, and draws what airs. Build it with `stet build demo/main.stet -o tmp/demo`, and run `tmp/demo`.
 
 ## Calls
 The package has no clock of its own. On each of your ticks, `receive` the frame that came in, if there was one, call `tick`, and air the `output`. A frame's number is the tick that it came in on, counted from 0.
@@ -56,10 +88,13 @@ The package has no clock of its own. On each of your ticks, `receive` the frame 
 | `resume()` | Calls a rebuild off, and otherwise does nothing. The `floor` and the `dwell` still hold, and the program's first frame still waits the whole `delay`. |
 | `countdown()` | Returns how many more ticks will choose the holding frame if no command follows, as a time that's rounded down. It's none unless the output's `source` is `:holding` and a frame is waiting. |
 
+## Settings
+Each default is in parentheses. Every span, here or in `last`, is rounded up to whole ticks.
+
 | Setting | What it means |
 |-|-|
 | `rate` | The frame rate. 29.97 is `Rate { frames: 30_000, seconds: 1001 }`. Each of the two is from 1 to 1,000,000. |
-| `delay` | How late the program runs when its margin is full. |
+| `delay` | How late the program runs when it has all its protection. |
 | `spacing` | The least time from one repeat to the next. |
 | `calm` (768) | The most that a still, quiet frame's movement and loudness add up to. Movement is described below, and loudness is the sound's peak: the largest magnitude of any of its 16-bit samples, or 0 if it has none. So one click makes a frame loud. Raise `calm` for a noisy room. |
 | `grain` (4) | How many levels, from 0 to 255, a sample may change by between frames without counting as movement. So a slow fade can count as still, and a noisier camera needs a higher `grain`. |
@@ -68,17 +103,23 @@ The package has no clock of its own. On each of your ticks, `receive` the frame 
 | `dwell` (1s) | The least time that a cover leaves the holding frame up, unless a frame has waited the whole `delay`. |
 | `freeze` (0s) | The longest that the picture which aired last stays up in place of the holding picture. |
 
+## How it behaves
 **A frame's movement** is the largest change among itself and the two frames that were received before it, if there are any, even dumped ones. Its change is the mean of how far each of the picture's 8-bit samples changes beyond `grain`, in 256ths of a level. So a feed that sends each picture two or three times still counts as moving. But a picture that's sent four times can count as still, and the first two frames after any movement count as moving.
 
 **A cover** starts on any tick when the oldest waiting frame hasn't waited as long as it must: the `floor`, or the whole `delay` in a rebuild. So it falls on the cut or the dropout itself. The holding frame goes out with its own sound, while frames go on coming in. It ends once that frame has waited long enough, and the ticks just before have chosen the holding frame for `dwell` in a row. Ticks with nothing waiting count toward that, but neither start a cover nor end one. A frame that has waited the whole `delay` airs whatever the `dwell`. Repeats then win back the rest.
 
-**At the floor, one lost frame can bring up the holding frame for a whole `dwell`.**
-
 **A freeze** shows the program's picture that aired last when a tick chooses the holding frame, for a cover or because nothing is waiting. After `freeze` of such ticks in a row, the holding picture goes out until the program is back. Only a tick that airs a frame of the program starts the count afresh. Only the picture changes: the sound is the holding frame's, the `source` is `:holding`, and the tick counts toward the `dwell` and the countdown, and not as a repeat. There's nothing to freeze before the first frame has aired, or from the moment that a late dump names the one that aired last, so then the holding picture goes out.
 
-**A gap that's just longer than `freeze` still shows the holding picture briefly, whatever the `dwell`.**
-
 **The pace of recovery** is `spacing`, twice `patience` and two ticks for each missing frame. Repeats start when the cut reaches the air. Count from any tick after the latest cut or dropout has aired, with a frame on every tick and no more dumps or mutes. From there, n missing frames come back within n times the pace, plus one `delay` in all for waiting for pauses. If a calm frame would air too late for that, a busy one is repeated first. A frame that a cover wins counts toward the pace, and neither `rebuild` nor `resume` starts it afresh.
+
+## Limits
+- A delay that's too large for memory can be accepted, and then takes its memory as frames come in. So it can run out partway through a program. Allow one picture and its sound for each tick of the delay: seven seconds of 8K 4:2:2 at 59.94 frames a second need 28 GB.
+- `:late` means only that some of the stretch may have aired. If you dump a stretch again after the output has passed it, you get `:late(0)` even though none of it aired.
+- After a large dump there's little to look ahead at, so a loud frame can be repeated.
+- `receive` wipes a dumped frame before it hands it back as a spare. Wiping an 8K spare can take most of a tick at 59.94 frames a second, or overrun it.
+- A feed that keeps losing frames can lose all its protection above the `floor`.
+- At the floor, one lost frame can bring up the holding frame for a whole `dwell`.
+- A gap that's just longer than `freeze` still shows the holding picture briefly, whatever the `dwell`.
 
 ## What's proved
 These hold for any frames, any frame rate and any order of calls, with each span rounded up to whole ticks. proved.stet has the laws about whole sessions.
@@ -105,7 +146,7 @@ These hold for any frames, any frame rate and any order of calls, with each span
 - A frame's loudness is just its peak, so silent channels never make it seem quieter. A waiting frame that's muted has a loudness of 0.
 - A picture of any size has a change of 0 if none of its samples changes by more than `grain`. That real movement is noticed is only tested.
 - `receive`, `tick`, `output`, `dump`, `mute`, `rebuild`, `resume` and `countdown` never allocate, so they make no new picture. Nor do they change the picture of a frame that's waiting or on air, or the holding one, and `receive` hands back its spare untouched or wiped.
-- No index or sum can fail. It can still panic if the delay is too long to fit in memory or in a Duration, or after 2^56 ticks. Your own code panics if it makes a negative span, a `Rate` that's out of range, or a `Stretch` that runs backward or starts below 0.
+- No index or sum can fail. The package can still run out of memory, and it can panic if the delay is too long to count in ticks or in a Duration, or after 2^56 ticks. Your own code panics if it makes a negative span, a `Rate` that's out of range, or a `Stretch` that runs backward or starts below 0.
 
 The proofs stop at `output`. Ticking on time is up to you, and no command can take back what you've already sent to air.
 

@@ -22,6 +22,8 @@ test "README.md's example is this program" {
   expect readme.contains(program.replace("import airdelay", "import studio/airdelay"))
 }
 
+test "README.md gives what the example prints" { expect readme.contains(printed.join("\n")) }
+
 test "every frame airs with its whole sound, whatever the holding frame's length" {
   set_time_limit(120s)
   settings = Settings { rate: Rate { frames: 25 }, delay: 2s, spacing: 200ms }
