@@ -122,42 +122,59 @@ Each default is in parentheses. Every span, here or in `last`, is rounded up to 
 - A gap that's just longer than `freeze` still shows the holding picture briefly, whatever the `dwell`.
 
 ## What's proved
-These hold for any frames, any frame rate and any order of calls, with each span rounded up to whole ticks. proved.stet has the laws about whole sessions.
+These hold for any frames, any frame rate and any order of calls, with each span rounded up to whole ticks. `stet prove --thorough` checks them. The laws about whole sessions are in laws/, and proved.stet has an index to them.
+
+### Dumps, mutes and protection
 - After a dump, `output` never gives a frame of that stretch, and after a mute, whatever it gives of that stretch is silent. That covers repeats, frozen pictures, and a command that lands between `tick` and `output`.
 - After a dump, however late, `receive` never hands back a picture or a sound of that stretch as a spare, and after a mute, never a sound. Neither can reach the spare that you already hold, so don't `receive` a frame that you only partly captured.
+- The protection that's reported is all that's waiting. `dump(last(protection()))` is in time, catches that much and leaves nothing, for any delay of under 36,000 years.
+- `last` reaches just as far back as is said above, and a dump or a mute reports just how many of its stretch's frames were waiting.
+
+### What airs
 - Every frame that's received and isn't dumped airs, in order, and no later than `delay` after it came in. The first to air waits just that long.
 - A frame airs with the picture and the sound that it came in with, or as much silence if it was muted.
 - Each tick's output is the next frame, the latest frame again or the holding frame, whose picture a freeze may replace. With no `floor` and no `rebuild`, a tick chooses the holding frame only if nothing is waiting, or the first frame hasn't had its delay.
+
+### Covers and the countdown
 - No frame airs until it has waited the `floor`, or the whole `delay` during a rebuild.
 - While a frame is waiting, a tick chooses the holding frame just when the rules for a cover say so, or the first frame hasn't had its delay. Such a tick spends no patience, and doesn't count for the spacing.
 - There's a countdown just when the output's `source` is `:holding` and a frame is waiting. If no command follows, that frame airs exactly when the countdown said, whether or not more come in.
+- `rebuild` and `resume` leave the output and the waiting frames alone.
+
+### Freezes
 - The holding frame always goes out with its own sound. For the first `freeze` of its ticks in a row, it shows the picture that aired last, if there is one and no dump has named it. Otherwise it shows the holding picture, so no command can make a freeze last longer.
 - After the same calls, a delay with a `freeze` and one without give the same source, sound, protection and countdown, and the same picture unless the source is `:holding`. So every frame airs on the same tick.
-- `rebuild` and `resume` leave the output and the waiting frames alone.
+
+### Spacing and pace
 - Repeats never come closer together than the spacing. A frame is repeated at most once, on the tick after it first airs.
-- The protection that's reported is all that's waiting. `dump(last(protection()))` is in time, catches that much and leaves nothing, for any delay of under 36,000 years.
-- `last` reaches just as far back as is said above, and a dump or a mute reports just how many of its stretch's frames were waiting.
 - Once the latest cut or dropout has aired, the protection comes back at the pace of recovery, however busy the program is. Only waiting for calm frames puts it behind, and by at most one `delay` in all. That limit holds across a `rebuild` or a `resume` that comes before a tick's frame. The proof needs a frame on every tick, and no more dumps or mutes, so a feed that keeps losing frames can lose all its protection above the `floor`.
+
+### Movement and loudness
 - Each frame is scored as it comes in, from its own sound and its movement, which is just the largest change among itself and the two frames that were received before it. A change is measured from the program's picture before it, even if that's dumped later. A frame is calm if its score is at most `calm`, and otherwise busy.
+- A frame's loudness is just its peak, so silent channels never make it seem quieter. A waiting frame that's muted has a loudness of 0.
+- A picture of any size has a change of 0 if none of its samples changes by more than `grain`. That real movement is noticed is only tested.
+
+### Which frame is repeated
 - When a repeat is needed and allowed, a calm frame is repeated unless a calmer one is waiting within the spacing. It's only sure to give way to that one if the search would reach it within twice `patience`.
 - A busy frame is repeated only once the search has used up its `patience`. Once a frame has aired after waiting the whole `delay`, however that was won, the next search has all its `patience` and owes nothing to an earlier one. A cover that wins back only part leaves the search as it was.
 - After a dump that catches a waiting frame, the search has at least one `patience` left. So the next repeat is never of a busy frame while a calmer one is waiting within the first `patience` of frames to air after that dump. A search with more left goes on as it was, and no other command changes one.
 - No busy frame is repeated while a calm one is waiting, unless waiting for it to air would put the recovery more than one `delay` behind its pace.
-- A frame's loudness is just its peak, so silent channels never make it seem quieter. A waiting frame that's muted has a loudness of 0.
-- A picture of any size has a change of 0 if none of its samples changes by more than `grain`. That real movement is noticed is only tested.
+
+### Memory and panics
 - `receive`, `tick`, `output`, `dump`, `mute`, `rebuild`, `resume` and `countdown` never allocate, so they make no new picture. Nor do they change the picture of a frame that's waiting or on air, or the holding one, and `receive` hands back its spare untouched or wiped.
 - No index or sum can fail. The package can still run out of memory, and it can panic if the delay is too long to count in ticks or in a Duration, or after 2^56 ticks. Your own code panics if it makes a negative span, a `Rate` that's out of range, or a `Stretch` that runs backward or starts below 0.
 
 The proofs stop at `output`. Ticking on time is up to you, and no command can take back what you've already sent to air.
 
 ## What's only tested
-- The size of a frame's change when some sample changes by more than `grain`, and that the others then add nothing to it. A picture of over 256 KiB is sampled, so a small movement can be missed. Blocks of an eighth of its width and height are tested to be seen at a grid of positions, at 16 common resolutions in seven layouts. At 8K, one between those positions can be missed.
-- That no picture is copied into a buffer that already exists. The model checks what every spare holds, and test/no_copies.stet checks that a `receive`, each kind of tick, a frozen `output`, a `rebuild`, a `resume`, and a dump or a mute, in time or late, typically takes less than half as long as one copy of a 64 MiB picture. It would miss a copy on a rarer path.
-- That a spare is blank or has aired, and how long its sound is.
-- That the example and the demo capture a whole sound into any spare.
-- That repeats land in a program's pauses with the default `calm`, and only on the demo's simulated studio and the shows in tests/show.tests and tests/search.tests.
+`stet test --thorough --scripts` runs the tests.
+- Tests check the size of a frame's change when some sample changes by more than `grain`, and that the other samples then add nothing to it. A picture of over 256 KiB is sampled, so a small movement can be missed. Blocks of an eighth of its width and height are tested to be seen at a grid of positions, at 16 common resolutions in seven layouts. At 8K, one between those positions can be missed.
+- Tests check that no picture is copied into a buffer that already exists. A plain model checks what every spare holds, and test/no_copies.stet checks that a `receive`, each kind of tick, a frozen `output`, a `rebuild`, a `resume`, and a dump or a mute, in time or late, typically takes less than half as long as one copy of a 64 MiB picture. It would miss a copy on a rarer path.
+- The model checks that a spare is blank or has aired, and how long its sound is.
+- Tests check that the example and the demo capture a whole sound into any spare.
+- Tests check that repeats land in a program's pauses with the default `calm`, but only on the demo's simulated studio and the shows in tests/repeats.tests.
 
-tests/rules.tests also runs generated sessions against a plain model, at 23.976, 25, 29.97, 59.94 and generated frame rates, with and without covers and freezes, and with spans that aren't whole ticks.
+tests/rules.tests runs generated sessions against that model, at 23.976, 25, 29.97, 59.94 and generated frame rates, with and without covers and freezes, and with spans that aren't whole ticks.
 
 ## Speed
 bench/main.stet times three minutes at 59.94 frames a second, with 16 channels of sound and a delay of seven seconds. On one x86-64 core, a tick's calls typically take 150 µs for HD and 240 µs for UHD. The slowest tick took 1.4 ms for HD and 5 ms for UHD, and muting all seven seconds takes 2 ms.
