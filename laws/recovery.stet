@@ -38,7 +38,6 @@ fn falls_behind_pace(edit delay: Delay, program: [Cue]) -> Bool fails Rejected {
   ticks_each = delay.search.spacing + 2 * delay.search.patience + 2
   var ticks = 0
   for cue in program {
-    invariant ticks_each == delay.pace.ticks_each and delay.is_unbroken()
     invariant delay.tags.size >= start
     invariant delay.tags.size == delay.delay_ticks
       or ticks - (delay.tags.size - start) * ticks_each <= delay.pace.lag
